@@ -1,0 +1,14 @@
+# Notes
+
+## Open questions
+- **May a cluster go to a provider that covers it, but isn't on its class's list?** SPEC.md says both "a preferred provider" and "whatever nobody covers". Here it may not, since a list may leave a provider out on purpose, such as a voice for the wrong language. The cluster is reported as uncovered. A caller who wants the other reading names every provider as a last resort.
+- **Which neighbor gets a neutral cluster that both cover?** SPEC.md doesn't say. Here it's the one before.
+
+## Rules that must always hold
+1. Nothing is lost or repeated: the runs cover the input exactly, in order, and never split a cluster.
+2. No provider is given a cluster that it doesn't cover in full.
+3. A cluster that isn't neutral goes to the first preferred provider that covers all of it, whatever is around it.
+4. Adjacent runs never have the same provider.
+5. Every cluster that has no provider is reported, and none is left without one if a preferred provider covers it.
+6. A neutral cluster, such as a space, doesn't interrupt a run whose provider covers it, unless it's a paired bracket.
+7. Paired brackets get the same provider if a preferred or a neighboring one covers both.
