@@ -1,0 +1,157 @@
+// The providers, what each of them covers, and which of them each class of symbol prefers.
+
+import ./coverage { Coverage, Range, Symbol }
+
+// The ranges may be in any order, and may overlap.
+pub data Provider { name: Text, ranges: List<Range> }
+
+// A provider's position in the list that the catalog was made from.
+pub type ProviderId = Size
+
+// Each case holds the name of the provider that's at fault.
+pub type CatalogError =
+  | repeated_provider(Text)
+  | unknown_provider(Text)
+  | backward_range(Text, Range)
+
+CatalogError is Shown {
+  fn text(self) -> Text {
+    match self {
+      :repeated_provider(name) => "two providers are named {name}"
+      :unknown_provider(name) => "{name} is preferred, but no provider has that name"
+      :backward_range(name, range) =>
+        "{name} has a range that runs backward, from {range.first} to {range.last}"
+    }
+  }
+}
+
+// A class is whatever the caller sorts symbols by, such as a script or a language.
+pub type Catalog<Class: Key + Owned> {
+  names: List<Text>,
+  coverages: List<Coverage>,
+  // Each of these lists already ends with the last resorts.
+  preferences: Map<Class, List<ProviderId>>,
+  last_resort: List<ProviderId>,
+}
+
+// `preferences` names each class's providers, best first. Those in `last_resort` are tried after
+// them, and are the only ones for a class that has no list.
+pub fn Catalog.new<Class: Key + Owned + Copy>(
+  providers: [Provider],
+  preferences: Map<Class, List<Text>>,
+  last_resort: [Text] = [],
+) -> Catalog<Class> fails CatalogError {
+  claim if succeeds {
+    every id in 0..providers.size {
+      every symbol: Symbol {
+        result.includes(id, symbol) == coverage.is_in(providers[id].ranges, symbol)
+      }
+    }
+  }
+
+  claim if succeeds {
+    every class: Class {
+      are_named(providers, result.preferred(class), (preferences.get(class) else []) + last_resort)
+    }
+  }
+
+  ids = ids_by_name(providers)
+  last_ids = ids_of(last_resort, ids)
+  var lists = Map<Class, List<ProviderId>>()
+  for class, names in preferences { lists[class] = ids_of(names, ids) + last_ids }
+
+  Catalog {
+    names: providers.map(provider => provider.name),
+    coverages: providers.map(provider => coverage_of(provider)),
+    preferences: lists,
+    last_resort: last_ids,
+  }
+}
+
+fn ids_by_name(providers: [Provider]) -> Map<Text, ProviderId> fails CatalogError {
+  claim if succeeds {
+    every name, id in result { id < providers.size and providers[id].name == name }
+  }
+
+  var ids = Map<Text, ProviderId>()
+  for id, provider in providers {
+    if ids.has(provider.name) { fail :repeated_provider(provider.name) }
+    ids[provider.name] = id
+  }
+
+  ids
+}
+
+fn ids_of(names: [Text], ids: Map<Text, ProviderId>) -> List<ProviderId> fails CatalogError {
+  names.map(name => ids.get(name) else fail CatalogError.unknown_provider(name))
+}
+
+fn coverage_of(provider: Provider) -> Coverage fails CatalogError {
+  claim if succeeds {
+    every symbol: Symbol {
+      result.includes(symbol) == coverage.is_in(provider.ranges, symbol)
+    }
+  }
+
+  if provider.ranges.first_where(range => range.first > range.last) is some(range) {
+    fail :backward_range(provider.name, range)
+  }
+
+  Coverage.of(provider.ranges)
+}
+
+// The id has to be one of this catalog's.
+pub fn Catalog.name(self, provider: ProviderId) -> Str { @names[provider] }
+
+// Returns the providers that a class tries, in order, including the last resorts.
+pub fn Catalog.preferred(self, class: Class) -> [ProviderId] {
+  if @preferences.get(class) is some(list) { list[..] } else { @last_resort[..] }
+}
+
+// Whether a provider has every one of the symbols. The id has to be one of this catalog's.
+pub fn Catalog.covers(self, provider: ProviderId, symbols: [Symbol]) -> Bool {
+  claim result == @includes_all(provider, symbols)
+
+  symbols.all(symbol => @coverages[provider].has(symbol))
+}
+
+// Returns the first of a class's providers that has every one of the symbols.
+pub fn Catalog.first_choice(self, class: Class, symbols: [Symbol]) -> ProviderId? {
+  claim @is_first_choice(result, class, symbols)
+
+  for provider in @preferred(class) {
+    if @covers(provider, symbols) { return provider }
+  }
+
+  none
+}
+
+// The claims are written in terms of these definitions.
+
+pub spec fn Catalog.includes(self, provider: ProviderId, symbol: Symbol) -> Bool {
+  provider < @coverages.size and @coverages[provider].includes(symbol)
+}
+
+pub spec fn Catalog.includes_all(self, provider: ProviderId, symbols: [Symbol]) -> Bool {
+  every symbol in symbols { @includes(provider, symbol) }
+}
+
+spec fn are_named(providers: [Provider], ids: [ProviderId], names: [Text]) -> Bool {
+  ids.size == names.size
+    and every i, id in ids { id < providers.size and providers[id].name == names[i] }
+}
+
+// Either `choice` is on the class's list and covers the symbols, and no earlier provider does, or
+// it's none and no provider on the list does.
+pub spec fn Catalog.is_first_choice(
+  self,
+  choice: ProviderId?,
+  class: Class,
+  symbols: [Symbol],
+) -> Bool {
+  list = @preferred(class)
+  provider = choice else return every other in list { not @includes_all(other, symbols) }
+  @includes_all(provider, symbols) and any rank in 0..list.size {
+    list[rank] == provider and every better in 0..rank { not @includes_all(list[better], symbols) }
+  }
+}

@@ -1,0 +1,49 @@
+type Class = letter | digit | other
+
+fn provider(name: Str, first: Symbol, last: Symbol) -> Provider {
+  Provider { name, ranges: [Range { first, last }] }
+}
+
+fn providers() -> List<Provider> {
+  [provider("low", 0, 5), provider("high", 5, 9), provider("wide", 0, 20)]
+}
+
+fn prefer(names: [Text]) -> Map<Class, List<Text>> { Map.of_pairs([(Class.letter, copy names)]) }
+
+test "the first preferred provider that has all the symbols is chosen" {
+  catalog = Catalog.new(providers(), prefer(["high", "low", "wide"]))
+  expect catalog.first_choice(:letter, [5]) == 1
+  expect catalog.first_choice(:letter, [5, 4]) == 0
+  expect catalog.first_choice(:letter, [4, 6]) == 2
+  expect catalog.first_choice(:letter, [4, 21]) is none
+  expect catalog.name(1) == "high"
+}
+
+test "a provider that isn't on the list isn't chosen" {
+  catalog = Catalog.new(providers(), prefer(["low"]))
+  expect catalog.first_choice(:letter, [9]) is none
+  expect catalog.first_choice(:digit, [0]) is none
+}
+
+test "last resorts come after a class's own list" {
+  catalog = Catalog.new(providers(), prefer(["high"]), last_resort: ["wide", "low"])
+  expect catalog.preferred(:letter) == [1, 2, 0]
+  expect catalog.preferred(:digit) == [2, 0]
+}
+
+test "a misspelled name is refused" {
+  expect Catalog.new(providers(), prefer(["low", "hihg"])) fails :unknown_provider("hihg")
+  expect Catalog.new(providers(), prefer([]), ["wdie"]) fails :unknown_provider("wdie")
+}
+
+test "two providers can't share a name" {
+  twins = providers() + [provider("low", 1, 2)]
+  expect Catalog.new(twins, prefer([])) fails :repeated_provider("low")
+}
+
+test "a backward range is refused" {
+  backward = Range { first: 2, last: 1 }
+  expect Catalog.new([provider("odd", 2, 1)], prefer([])) fails :backward_range("odd", backward)
+  expect "{CatalogError.backward_range("odd", backward)}"
+    == "odd has a range that runs backward, from 2 to 1"
+}
