@@ -1,0 +1,81 @@
+// Worked examples of each rule. They use only what a caller can.
+
+import fallback { Catalog, Cluster, Provider, Range, Run, Symbol }
+
+type Class = lower | upper | other
+
+// A provider that covers each character of `symbols`.
+fn provider(name: Str, symbols: Str) -> Provider {
+  Provider { name, ranges: symbols.bytes.map(byte => Range { first: byte, last: byte }) }
+}
+
+fn catalog() -> Catalog<Class> {
+  providers = [provider("L", "abc~"), provider("U", "ABCa"), provider("W", "abcdABCD~^")]
+  var preferences = Map<Class, List<Text>>()
+  preferences[:lower] = ["L", "W"]
+  preferences[:upper] = ["U", "W"]
+  Catalog.new(providers, preferences) catch e { panic("{e}") }
+}
+
+// Each character is a cluster, except that ~ and ^ are accents on the one before.
+fn clusters_of(symbols: [Symbol]) -> List<Cluster<Class>> {
+  var clusters = List<Cluster<Class>>(), start = 0
+  for end in 1..=symbols.size {
+    if end < symbols.size and u8(symbols[end]) is '~' | '^' { continue }
+    clusters.push(cluster_of(symbols[start..end]))
+    start = end
+  }
+
+  clusters
+}
+
+fn cluster_of(symbols: [Symbol]) -> Cluster<Class> {
+  match u8(symbols[0]) {
+    'a'..='z' => Cluster { symbols, class: :lower }
+    'A'..='Z' => Cluster { symbols, class: :upper }
+    else => Cluster { symbols, class: :other }
+  }
+}
+
+fn symbols_of(text: Str) -> List<Symbol> { text.bytes.map(byte => Symbol(byte)) }
+
+// Writes each run as its provider's name and then its text, with ? for no provider.
+fn shown(text: Str) -> Text {
+  providers = catalog()
+  symbols = symbols_of(text)
+  clusters = clusters_of(symbols)
+  var out = ""
+  for run in fallback.split(providers, clusters).runs {
+    out.add(if run.provider is some(id) { providers.name(id) } else { "?" })
+    out.add("<")
+    for cluster in clusters[run.start..run.end] {
+      for symbol in cluster.symbols { out.push_char(Char(u8(symbol))) }
+    }
+
+    out.add(">")
+  }
+
+  out
+}
+
+test "an empty sequence has no runs" { expect shown("") == "" }
+
+test "each class has its own first choice" { expect shown("abABa") == "L<ab>U<AB>L<a>" }
+
+test "a fallback is used no longer than it's needed" { expect shown("adDa") == "L<a>W<dD>L<a>" }
+
+test "a cluster goes whole to a provider that has its accents too" {
+  expect shown("a~b^A~") == "L<a~>W<b^A~>"
+}
+
+test "what nobody covers is in a run, and is listed cluster by cluster" {
+  symbols = symbols_of("a~xy^bz")
+  result = fallback.split(catalog(), clusters_of(symbols))
+  expect result.uncovered == [1, 2, 4]
+  expect result.runs == [
+    Run { start: 0, end: 1, provider: 0 },
+    Run { start: 1, end: 3, provider: none },
+    Run { start: 3, end: 4, provider: 0 },
+    Run { start: 4, end: 5, provider: none },
+  ]
+}
