@@ -2,6 +2,10 @@
 
 import ./coverage { Symbol }
 
+// A strong cluster, such as a letter, gets its provider from its class alone. A neutral one, such
+// as a space, stays with its neighbors if they cover it.
+pub type Role = strong | neutral
+
 // Symbols that have to go to one provider together, such as a letter and its accents. The class
-// picks the preference list.
-pub data Cluster<Class> { symbols: [Symbol], class: Class }
+// picks the preference list, which a neutral cluster only uses if its neighbors don't cover it.
+pub data Cluster<Class> { symbols: [Symbol], class: Class, role: Role = :strong }

@@ -4,6 +4,7 @@
 pub module
 
 import ./catalog as catalogs
+import ./choice
 import ./cluster as clustering
 import ./coverage
 import ./runs
@@ -15,6 +16,7 @@ pub type ProviderId = catalogs.ProviderId
 pub type Catalog<Class: Key + Owned> = catalogs.Catalog<Class>
 pub type CatalogError = catalogs.CatalogError
 pub type Cluster<Class> = clustering.Cluster<Class>
+pub type Role = clustering.Role
 pub type Run = runs.Run
 
 // `uncovered` has the position of each cluster that got no provider, in order. Those clusters are
@@ -25,9 +27,34 @@ pub data Split { runs: List<Run>, uncovered: List<Size> }
 pub fn split<Class: Key + Owned>(catalog: Catalog<Class>, clusters: [Cluster<Class>]) -> Split {
   claim runs.cover_exactly(result.runs, clusters.size)
   claim runs.neighbors_differ(result.runs)
+
+  // A strong cluster goes to the first preferred provider that covers all of it.
   claim every run in result.runs {
     every at in run.start..run.end {
-      catalog.is_first_choice(run.provider, clusters[at].class, clusters[at].symbols)
+      if clusters[at].role is :strong {
+        catalog.is_first_choice(run.provider, clusters[at].class, clusters[at].symbols)
+      }
+    }
+  }
+
+  // No provider is given a symbol that it lacks.
+  claim every run in result.runs {
+    if run.provider is some(provider) {
+      every at in run.start..run.end { catalog.includes_all(provider, clusters[at].symbols) }
+    }
+  }
+
+  // No cluster goes without if one of its preferred providers covers it.
+  claim every at in result.uncovered {
+    at < clusters.size and catalog.is_first_choice(none, clusters[at].class, clusters[at].symbols)
+  }
+
+  // A neutral cluster doesn't end a run whose provider covers it.
+  claim every run in result.runs {
+    if run.provider is some(provider)
+        and clusters.get(run.end) is some(next)
+        and next.role is :neutral {
+      not catalog.includes_all(provider, next.symbols)
     }
   }
 
@@ -36,7 +63,7 @@ pub fn split<Class: Key + Owned>(catalog: Catalog<Class>, clusters: [Cluster<Cla
     every at in run.start..run.end { result.uncovered.has(at) == (run.provider is none) }
   }
 
-  chosen = clusters.map(cluster => catalog.first_choice(cluster.class, cluster.symbols))
+  chosen = choice.choose(catalog, clusters)
   Split { runs: runs.group(chosen), uncovered: positions_of_uncovered(chosen) }
 }
 

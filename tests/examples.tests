@@ -10,10 +10,17 @@ fn provider(name: Str, symbols: Str) -> Provider {
 }
 
 fn catalog() -> Catalog<Class> {
-  providers = [provider("L", "abc~"), provider("U", "ABCa"), provider("W", "abcdABCD~^")]
+  providers = [
+    provider("L", "abc~ ,"),
+    provider("U", "ABCa ;"),
+    provider("W", "abcdABCD~^ !"),
+    provider("S", " ,;*"),
+  ]
+
   var preferences = Map<Class, List<Text>>()
   preferences[:lower] = ["L", "W"]
   preferences[:upper] = ["U", "W"]
+  preferences[:other] = ["S"]
   Catalog.new(providers, preferences) catch e { panic("{e}") }
 }
 
@@ -33,7 +40,7 @@ fn cluster_of(symbols: [Symbol]) -> Cluster<Class> {
   match u8(symbols[0]) {
     'a'..='z' => Cluster { symbols, class: :lower }
     'A'..='Z' => Cluster { symbols, class: :upper }
-    else => Cluster { symbols, class: :other }
+    else => Cluster { symbols, class: :other, role: :neutral }
   }
 }
 
@@ -79,3 +86,30 @@ test "what nobody covers is in a run, and is listed cluster by cluster" {
     Run { start: 4, end: 5, provider: none },
   ]
 }
+
+test "a neutral cluster stays with the text before it" {
+  expect shown("ab  AB ") == "L<ab  >U<AB >"
+}
+
+test "a neutral cluster joins the text after it if it can't stay" {
+  expect shown("  AB") == "U<  AB>"
+  expect shown("a ; A") == "L<a >U<; A>"
+  expect shown("ax A") == "L<a>?<x>U< A>"
+}
+
+test "a neutral cluster looks past what nobody covers" {
+  expect shown("ax,x") == "L<a>?<x>L<,>?<x>"
+  expect shown(";xA") == "U<;>?<x>U<A>"
+}
+
+test "a neutral cluster uses its own list only if its neighbors don't cover it" {
+  expect shown("a*a") == "L<a>S<*>L<a>"
+  expect shown(" ,") == "S< ,>"
+}
+
+test "a neighbor takes a neutral cluster that's on no list" {
+  expect shown("d!") == "W<d!>"
+  expect shown("a!") == "L<a>?<!>"
+}
+
+test "a neutral cluster's accent has to be covered too" { expect shown("A ~a") == "U<A>L< ~a>" }
