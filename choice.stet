@@ -1,5 +1,6 @@
 // Chooses each cluster's provider.
 
+import ./brackets
 import ./catalog { Catalog, ProviderId }
 import ./cluster { Cluster }
 import ./neighbors { Neighbors }
@@ -12,19 +13,45 @@ pub fn choose<Class: Key + Owned>(
   claim result.size == clusters.size
   claim every at, cluster in clusters { is_allowed(catalog, cluster, result[at]) }
   claim every at in 1..clusters.size { stays(catalog, clusters[at], result[at], result[at - 1]) }
+  claim pairs_are_kept(catalog, clusters, brackets.partners(clusters), result, clusters.size)
 
   var chosen = clusters.map(cluster => choose_if_strong(catalog, cluster))
   nearest = Neighbors.of(chosen)
+  partners = brackets.partners(clusters)
   for at, cluster in clusters {
     invariant chosen.size == clusters.size
     invariant every i in 0..clusters.size {
-      if i < at or clusters[i].role is :strong { is_allowed(catalog, clusters[i], chosen[i]) }
+      if i < at or clusters[i].role is :strong or chosen[i] is not none {
+        is_allowed(catalog, clusters[i], chosen[i])
+      }
+    }
+
+    invariant every i in at..clusters.size {
+      clusters[i].role is :strong | :close(_) or chosen[i] is none
     }
 
     invariant every i in 1..at { stays(catalog, clusters[i], chosen[i], chosen[i - 1]) }
+    invariant pairs_are_kept(catalog, clusters, partners, chosen, at)
 
-    if cluster.role is :strong { continue }
+    // A closing bracket may have been given a provider along with its partner.
+    if cluster.role is :strong or chosen[at] is not none { continue }
     previous = if at > 0 { chosen[at - 1] } else { none }
+
+    if partners[at] is some(closer) and closer > at {
+      // Brackets belong to the text around them, so that comes before the text inside.
+      offers = [
+        previous,
+        nearest.before[at],
+        nearest.after[closer],
+        nearest.after[at],
+        nearest.before[closer],
+      ]
+      if choose_for_pair(catalog, cluster, clusters[closer], offers) is some(provider) {
+        chosen[at] = provider
+        chosen[closer] = provider
+        continue
+      }
+    }
 
     // Joining the text that follows may save a run, and going back to earlier text never does.
     chosen[at] =
@@ -52,6 +79,43 @@ fn choose_for_neutral<Class: Key + Owned>(
   }
 
   catalog.first_choice(cluster.class, cluster.symbols)
+}
+
+// Tries the neighbors' providers in order, and then each bracket's own list. Returns none if none
+// of those covers both brackets.
+fn choose_for_pair<Class: Key + Owned>(
+  catalog: Catalog<Class>,
+  opener: Cluster<Class>,
+  closer: Cluster<Class>,
+  offers: [ProviderId?],
+) -> ProviderId? {
+  claim if result is some(provider) { includes_both(catalog, provider, opener, closer) }
+  claim if offers.size > 0 and can_share(catalog, opener, closer, offers[0]) { result is not none }
+
+  for offer in offers {
+    if offer is some(provider) and covers_both(catalog, provider, opener, closer) {
+      return provider
+    }
+  }
+
+  for provider in catalog.preferred(opener.class) {
+    if covers_both(catalog, provider, opener, closer) { return provider }
+  }
+
+  for provider in catalog.preferred(closer.class) {
+    if covers_both(catalog, provider, opener, closer) { return provider }
+  }
+
+  none
+}
+
+fn covers_both<Class: Key + Owned>(
+  catalog: Catalog<Class>,
+  provider: ProviderId,
+  a: Cluster<Class>,
+  b: Cluster<Class>,
+) -> Bool {
+  catalog.covers(provider, a.symbols) and catalog.covers(provider, b.symbols)
 }
 
 // The claims are written in terms of these definitions.
@@ -84,4 +148,51 @@ pub spec fn stays<Class: Key + Owned>(
   } else {
     true
   }
+}
+
+// Each pair that opens before `end` has one provider, if it can share one.
+pub spec fn pairs_are_kept<Class: Key + Owned>(
+  catalog: Catalog<Class>,
+  clusters: [Cluster<Class>],
+  partners: [Size?],
+  chosen: [ProviderId?],
+  end: Int,
+) -> Bool {
+  every at in 0..end {
+    if partners[at] is some(closer)
+        and closer > at
+        and can_share(
+          catalog,
+          clusters[at],
+          clusters[closer],
+          if at > 0 { chosen[at - 1] } else { none },
+        ) {
+      chosen[at] is not none and chosen[closer] == chosen[at]
+    }
+  }
+}
+
+// Both brackets are covered by the provider just before them, or by one that either prefers.
+pub spec fn can_share<Class: Key + Owned>(
+  catalog: Catalog<Class>,
+  opener: Cluster<Class>,
+  closer: Cluster<Class>,
+  previous: ProviderId?,
+) -> Bool {
+  (previous is some(provider) and includes_both(catalog, provider, opener, closer))
+    or (any other in catalog.preferred(opener.class) {
+      includes_both(catalog, other, opener, closer)
+    })
+    or (any other in catalog.preferred(closer.class) {
+      includes_both(catalog, other, opener, closer)
+    })
+}
+
+spec fn includes_both<Class: Key + Owned>(
+  catalog: Catalog<Class>,
+  provider: ProviderId,
+  a: Cluster<Class>,
+  b: Cluster<Class>,
+) -> Bool {
+  catalog.includes_all(provider, a.symbols) and catalog.includes_all(provider, b.symbols)
 }

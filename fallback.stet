@@ -3,6 +3,7 @@
 
 pub module
 
+import ./brackets
 import ./catalog as catalogs
 import ./choice
 import ./cluster as clustering
@@ -55,6 +56,20 @@ pub fn split<Class: Key + Owned>(catalog: Catalog<Class>, clusters: [Cluster<Cla
         and clusters.get(run.end) is some(next)
         and next.role is :neutral {
       not catalog.includes_all(provider, next.symbols)
+    }
+  }
+
+  // Paired brackets have one provider, if one that either of them prefers covers both.
+  spec partners = brackets.partners(clusters)
+  claim every run in result.runs {
+    every at in run.start..run.end {
+      if partners[at] is some(closer)
+          and closer > at
+          and choice.can_share(catalog, clusters[at], clusters[closer], none) {
+        run.provider is not none and every other in result.runs {
+          if other.start <= closer < other.end { other.provider == run.provider }
+        }
+      }
     }
   }
 

@@ -11,10 +11,10 @@ fn provider(name: Str, symbols: Str) -> Provider {
 
 fn catalog() -> Catalog<Class> {
   providers = [
-    provider("L", "abc~ ,"),
-    provider("U", "ABCa ;"),
+    provider("L", "abc~ ,()/\{"),
+    provider("U", "ABCa ;()[]"),
     provider("W", "abcdABCD~^ !"),
-    provider("S", " ,;*"),
+    provider("S", " ,;*/%}"),
   ]
 
   var preferences = Map<Class, List<Text>>()
@@ -36,10 +36,16 @@ fn clusters_of(symbols: [Symbol]) -> List<Cluster<Class>> {
   clusters
 }
 
+// Besides the usual brackets, / opens a pair that % closes.
 fn cluster_of(symbols: [Symbol]) -> Cluster<Class> {
   match u8(symbols[0]) {
     'a'..='z' => Cluster { symbols, class: :lower }
     'A'..='Z' => Cluster { symbols, class: :upper }
+    '(' | '[' | '{' | '/' => Cluster { symbols, class: :other, role: :open(symbols[0]) }
+    ')' => Cluster { symbols, class: :other, role: :close('(') }
+    ']' => Cluster { symbols, class: :other, role: :close('[') }
+    '}' => Cluster { symbols, class: :other, role: :close('{') }
+    '%' => Cluster { symbols, class: :other, role: :close('/') }
     else => Cluster { symbols, class: :other, role: :neutral }
   }
 }
@@ -113,3 +119,32 @@ test "a neighbor takes a neutral cluster that's on no list" {
 }
 
 test "a neutral cluster's accent has to be covered too" { expect shown("A ~a") == "U<A>L< ~a>" }
+
+test "brackets belong to the text around them" {
+  expect shown("a (AB) a") == "L<a (>U<AB>L<) a>"
+  expect shown("(AB) a") == "L<(>U<AB>L<) a>"
+  expect shown("a(A)(B)") == "L<a(>U<A>L<)(>U<B>L<)>"
+}
+
+test "nested pairs each keep their own provider" {
+  expect shown("a(A(b)B)c") == "L<a(>U<A(>L<b>U<)B>L<)c>"
+}
+
+test "brackets go with the text inside if the text around can't take them" {
+  expect shown("a[A]a") == "L<a>U<[A]>L<a>"
+  expect shown("a[bA]a") == "L<a>U<[>L<b>U<A]>L<a>"
+  expect shown("(A)") == "U<(A)>"
+}
+
+test "a pair leaves a neighbor that covers only one of its brackets" {
+  expect shown("a/b%c") == "L<a>S</>L<b>S<%>L<c>"
+}
+
+test "a pair that nobody covers whole is split, and not lost" {
+  expect shown("a\{b}c") == "L<a\{b>S<}>L<c>"
+}
+
+test "an unpaired bracket is like any other neutral cluster" {
+  expect shown("a(AB") == "L<a(>U<AB>"
+  expect shown("aAB)a") == "L<a>U<AB)>L<a>"
+}
