@@ -1,0 +1,161 @@
+// Compares the package with a slow model of README.md's rules, which shares no code with it.
+
+import fallback { Catalog, Cluster, Provider, Range, Role, Run, Split, Symbol }
+import random
+
+// Everything is small, so that the providers often overlap and the brackets often pair.
+const provider_count = 5
+const symbol_count = 6
+const class_count = 3
+
+data Piece { symbols: List<Symbol>, class: Int, role: Role }
+
+// The last class has no list of its own.
+data World {
+  providers: List<Provider>,
+  lists: List<List<Size>>,
+  last_resort: List<Size>,
+  pieces: List<Piece>,
+}
+
+test "the package agrees with the model" {
+  for seed in 0..20_000 {
+    world = random_world(seed)
+    expect (seed, actual(world)) == (seed, world.expected())
+  }
+}
+
+fn actual(world: World) -> Split {
+  var preferences = Map<Int, List<Text>>()
+  for class, list in world.lists { preferences[class] = list.map(id => "{id}") }
+  catalog = Catalog.new(world.providers, preferences, world.last_resort.map(id => "{id}"))
+
+  var clusters = List<Cluster<Int>>()
+  for piece in world.pieces {
+    clusters.push(Cluster { symbols: piece.symbols, class: piece.class, role: piece.role })
+  }
+
+  fallback.split(catalog, clusters)
+}
+
+fn World.expected(self) -> Split {
+  var chosen = List<Size?>(), promised = Map<Int, Size>()
+  for at, piece in @pieces {
+    previous = chosen.last() else none
+    if piece.role is :strong {
+      chosen.push(@first_covering(@preferred(at), [at]))
+      continue
+    }
+
+    if @closer_of(at) is some(closer) {
+      around = known([previous, @strong_before(at), @strong_after(closer)])
+      inside = known([@strong_after(at), @strong_before(closer)])
+      candidates = around + inside + @preferred(at) + @preferred(closer)
+      if @first_covering(candidates, [at, closer]) is some(id) {
+        promised[at] = id
+        promised[closer] = id
+      }
+    }
+
+    neighbors = known([previous, @strong_after(at), @strong_before(at)])
+    chosen.push(promised.get(at) else @first_covering(neighbors + @preferred(at), [at]))
+  }
+
+  var runs = List<Run>(), uncovered = List<Size>(), start = 0
+  for at, provider in chosen {
+    if provider is none { uncovered.push(at) }
+    if at + 1 == chosen.size or chosen[at + 1] != provider {
+      runs.push(Run { start, end: at + 1, provider })
+      start = at + 1
+    }
+  }
+
+  Split { runs, uncovered }
+}
+
+fn known(ids: [Size?]) -> List<Size> { ids.filter_map(id => id) }
+
+fn World.preferred(self, at: Int) -> List<Size> {
+  class = @pieces[at].class
+  if class < @lists.size { @lists[class] + @last_resort } else { @last_resort }
+}
+
+fn World.first_covering(self, ids: [Size], positions: [Int]) -> Size? {
+  symbols = positions.flat_map(at => @pieces[at].symbols)
+  for id in ids {
+    ranges = @providers[id].ranges
+    if symbols.all(symbol => ranges.any(range => range.first <= symbol <= range.last)) { return id }
+  }
+
+  none
+}
+
+fn World.strong_provider(self, at: Int) -> Size? {
+  if @pieces[at].role is :strong { @first_covering(@preferred(at), [at]) } else { none }
+}
+
+fn World.strong_before(self, end: Int) -> Size? {
+  for at in reverse 0..end {
+    if @strong_provider(at) is some(id) { return id }
+  }
+
+  none
+}
+
+fn World.strong_after(self, start: Int) -> Size? {
+  for at in start + 1..@pieces.size {
+    if @strong_provider(at) is some(id) { return id }
+  }
+
+  none
+}
+
+// A closing bracket takes the nearest opening one of its kind that isn't in or inside a pair.
+fn World.closer_of(self, opener: Int) -> Int? {
+  var is_used = List.filled(@pieces.size, false)
+  for end, piece in @pieces {
+    :close(kind) = piece.role else continue
+    for start in reverse 0..end {
+      if is_used[start] or @pieces[start].role != :open(kind) { continue }
+      if start == opener { return end }
+      for at in start..=end { is_used[at] = true }
+      break
+    }
+  }
+
+  none
+}
+
+fn random_world(seed: Int) -> World {
+  var rng = random.new(u64(seed))
+  World {
+    providers: List.filled_by(provider_count, id => random_provider(edit rng, id)),
+    lists: List.filled_by(class_count - 1, _ => random_ids(edit rng, 5)),
+    last_resort: random_ids(edit rng, 2),
+    pieces: List.filled_by(rng.below(16), _ => random_piece(edit rng)),
+  }
+}
+
+fn random_provider(edit rng: random.Rng, id: Int) -> Provider {
+  ranges = List.filled_by(rng.below(4), _ => {
+    first = Symbol(rng.below(symbol_count))
+    Range { first, last: first + Symbol(rng.below(4)) }
+  })
+
+  Provider { name: "{id}", ranges }
+}
+
+fn random_ids(edit rng: random.Rng, most: Int) -> List<Size> {
+  List.filled_by(rng.below(most + 1), _ => Size(rng.below(provider_count)))
+}
+
+fn random_piece(edit rng: random.Rng) -> Piece {
+  size = [0, 1, 1, 1, 1, 1, 2, 3][rng.below(8)]
+  kind = Symbol(rng.below(2))
+  roles: List<Role> = [:strong, :strong, :neutral, :open(kind), :close(kind)]
+  Piece {
+    symbols: List.filled_by(size, _ => Symbol(rng.below(symbol_count))),
+    class: rng.below(class_count),
+    role: roles[rng.below(roles.size)],
+  }
+}
