@@ -3,7 +3,10 @@
 import ./coverage { Coverage, Range, Symbol }
 
 // The ranges may be in any order, and may overlap.
-pub data Provider { name: Text, ranges: List<Range> }
+//
+// If `attracts_neutrals` is false, neutral clusters don't join the provider just for being next to
+// it. That suits an emoji font, which has a space and digits that look wrong in ordinary text.
+pub data Provider { name: Text, ranges: List<Range>, attracts_neutrals: Bool = true }
 
 // A provider's position in the list that the catalog was made from.
 pub type ProviderId = Size
@@ -29,6 +32,7 @@ CatalogError is Shown {
 pub type Catalog<Class: Key + Owned> {
   names: List<Text>,
   coverages: List<Coverage>,
+  attracting: List<Bool>,
   // Each of these lists already ends with the last resorts.
   preferences: Map<Class, List<ProviderId>>,
   last_resort: List<ProviderId>,
@@ -55,6 +59,10 @@ pub fn Catalog.new<Class: Key + Owned + Copy>(
     }
   }
 
+  claim if succeeds {
+    every id, provider in providers { result.attracts_neutrals(id) == provider.attracts_neutrals }
+  }
+
   ids = ids_by_name(providers)
   last_ids = ids_of(last_resort, ids)
   var lists = Map<Class, List<ProviderId>>()
@@ -63,6 +71,7 @@ pub fn Catalog.new<Class: Key + Owned + Copy>(
   Catalog {
     names: providers.map(provider => provider.name),
     coverages: providers.map(provider => coverage_of(provider)),
+    attracting: providers.map(provider => provider.attracts_neutrals),
     preferences: lists,
     last_resort: last_ids,
   }
@@ -102,6 +111,9 @@ fn coverage_of(provider: Provider) -> Coverage fails CatalogError {
 
 // The id has to be one of this catalog's.
 pub fn Catalog.name(self, provider: ProviderId) -> Str { @names[provider] }
+
+// The id has to be one of this catalog's.
+pub fn Catalog.attracts_neutrals(self, provider: ProviderId) -> Bool { @attracting[provider] }
 
 // Returns the providers that a class tries, in order, including the last resorts.
 pub fn Catalog.preferred(self, class: Class) -> [ProviderId] {

@@ -16,7 +16,7 @@ pub fn choose<Class: Key + Owned>(
   claim pairs_are_kept(catalog, clusters, brackets.partners(clusters), result, clusters.size)
 
   var chosen = clusters.map(cluster => choose_if_strong(catalog, cluster))
-  nearest = Neighbors.of(chosen)
+  nearest = Neighbors.of(chosen.map(choice => offer_of(catalog, choice)))
   partners = brackets.partners(clusters)
   for at, cluster in clusters {
     invariant chosen.size == clusters.size
@@ -35,7 +35,7 @@ pub fn choose<Class: Key + Owned>(
 
     // A closing bracket may have been given a provider along with its partner.
     if cluster.role is :strong or chosen[at] is not none { continue }
-    previous = if at > 0 { chosen[at - 1] } else { none }
+    previous = if at > 0 { offer_of(catalog, chosen[at - 1]) } else { none }
 
     if partners[at] is some(closer) and closer > at {
       // Brackets belong to the text around them, so that comes before the text inside.
@@ -66,6 +66,12 @@ fn choose_if_strong<Class: Key + Owned>(
   cluster: Cluster<Class>,
 ) -> ProviderId? {
   if cluster.role is :strong { catalog.first_choice(cluster.class, cluster.symbols) } else { none }
+}
+
+// Returns the provider that a cluster offers to its neutral neighbors, given its own.
+fn offer_of<Class: Key + Owned>(catalog: Catalog<Class>, choice: ProviderId?) -> ProviderId? {
+  provider = try choice
+  if catalog.attracts_neutrals(provider) { provider } else { none }
 }
 
 // Tries the neighbors' providers in order, and then the cluster's own list.
@@ -134,7 +140,7 @@ pub spec fn is_allowed<Class: Key + Owned>(
   }
 }
 
-// A neutral cluster has the provider of the cluster before it, if that covers it.
+// A neutral cluster has the provider of the cluster before it, if that covers and attracts it.
 pub spec fn stays<Class: Key + Owned>(
   catalog: Catalog<Class>,
   cluster: Cluster<Class>,
@@ -143,6 +149,7 @@ pub spec fn stays<Class: Key + Owned>(
 ) -> Bool {
   if cluster.role is :neutral
       and previous is some(provider)
+      and catalog.attracts_neutrals(provider)
       and catalog.includes_all(provider, cluster.symbols) {
     choice == previous
   } else {
@@ -179,7 +186,9 @@ pub spec fn can_share<Class: Key + Owned>(
   closer: Cluster<Class>,
   previous: ProviderId?,
 ) -> Bool {
-  (previous is some(provider) and includes_both(catalog, provider, opener, closer))
+  (previous is some(provider)
+      and catalog.attracts_neutrals(provider)
+      and includes_both(catalog, provider, opener, closer))
     or (any other in catalog.preferred(opener.class) {
       includes_both(catalog, other, opener, closer)
     })

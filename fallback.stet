@@ -50,12 +50,12 @@ pub fn split<Class: Key + Owned>(catalog: Catalog<Class>, clusters: [Cluster<Cla
     at < clusters.size and catalog.is_first_choice(none, clusters[at].class, clusters[at].symbols)
   }
 
-  // A neutral cluster doesn't end a run whose provider covers it.
+  // A neutral cluster doesn't end a run whose provider covers it and attracts neutrals.
   claim every run in result.runs {
     if run.provider is some(provider)
         and clusters.get(run.end) is some(next)
         and next.role is :neutral {
-      not catalog.includes_all(provider, next.symbols)
+      not (catalog.attracts_neutrals(provider) and catalog.includes_all(provider, next.symbols))
     }
   }
 

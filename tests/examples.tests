@@ -15,10 +15,11 @@ fn catalog() -> Catalog<Class> {
     provider("U", "ABCa ;()[]"),
     provider("W", "abcdABCD~^ !"),
     provider("S", " ,;*/%}"),
+    Provider { ..provider("E", "e ,()"), attracts_neutrals: false },
   ]
 
   var preferences = Map<Class, List<Text>>()
-  preferences[:lower] = ["L", "W"]
+  preferences[:lower] = ["L", "W", "E"]
   preferences[:upper] = ["U", "W"]
   preferences[:other] = ["S"]
   Catalog.new(providers, preferences) catch e { panic("{e}") }
@@ -147,4 +148,10 @@ test "a pair that nobody covers whole is split, and not lost" {
 test "an unpaired bracket is like any other neutral cluster" {
   expect shown("a(AB") == "L<a(>U<AB>"
   expect shown("aAB)a") == "L<a>U<AB)>L<a>"
+}
+
+test "neutral clusters pass over a provider that doesn't attract them" {
+  expect shown("ae, e") == "L<a>E<e>L<, >E<e>"
+  expect shown("e (e) A") == "E<e>U< (>E<e>U<) A>"
+  expect shown("e e") == "E<e>S< >E<e>"
 }

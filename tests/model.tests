@@ -41,7 +41,7 @@ fn actual(world: World) -> Split {
 fn World.expected(self) -> Split {
   var chosen = List<Size?>(), promised = Map<Int, Size>()
   for at, piece in @pieces {
-    previous = chosen.last() else none
+    previous = @if_attracting(chosen.last() else none)
     if piece.role is :strong {
       chosen.push(@first_covering(@preferred(at), [at]))
       continue
@@ -75,6 +75,10 @@ fn World.expected(self) -> Split {
 
 fn known(ids: [Size?]) -> List<Size> { ids.filter_map(id => id) }
 
+fn World.if_attracting(self, provider: Size?) -> Size? {
+  if provider is some(id) and @providers[id].attracts_neutrals { id } else { none }
+}
+
 fn World.preferred(self, at: Int) -> List<Size> {
   class = @pieces[at].class
   if class < @lists.size { @lists[class] + @last_resort } else { @last_resort }
@@ -96,7 +100,7 @@ fn World.strong_provider(self, at: Int) -> Size? {
 
 fn World.strong_before(self, end: Int) -> Size? {
   for at in reverse 0..end {
-    if @strong_provider(at) is some(id) { return id }
+    if @if_attracting(@strong_provider(at)) is some(id) { return id }
   }
 
   none
@@ -104,7 +108,7 @@ fn World.strong_before(self, end: Int) -> Size? {
 
 fn World.strong_after(self, start: Int) -> Size? {
   for at in start + 1..@pieces.size {
-    if @strong_provider(at) is some(id) { return id }
+    if @if_attracting(@strong_provider(at)) is some(id) { return id }
   }
 
   none
@@ -142,7 +146,7 @@ fn random_provider(edit rng: random.Rng, id: Int) -> Provider {
     Range { first, last: first + Symbol(rng.below(4)) }
   })
 
-  Provider { name: "{id}", ranges }
+  Provider { name: "{id}", ranges, attracts_neutrals: rng.below(5) > 0 }
 }
 
 fn random_ids(edit rng: random.Rng, most: Int) -> List<Size> {
