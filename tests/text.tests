@@ -1,0 +1,105 @@
+import fallback { Catalog, Provider, Range }
+import unicode
+import fallback/text { Grapheme, TextClass, split_text }
+
+fn range(first: u32, last: u32) -> Range { Range { first, last } }
+
+fn providers() -> List<Provider> {
+  [
+    Provider { name: "latin", ranges: [range(0x20, 0xff), range(0x301, 0x301)] },
+    Provider { name: "cjk", ranges: [range(0x20, 0x7e), range(0x3000, 0x9fff)] },
+    Provider {
+      name: "emoji",
+      ranges: [range(0x20, 0x39), range(0x200d, 0x200d), range(0x1f1e6, 0x1faff)],
+      attracts_neutrals: false,
+    },
+  ]
+}
+
+fn fonts() -> Catalog<TextClass> {
+  var preferences = Map<TextClass, List<Text>>()
+  preferences[:script(:han)] = ["cjk"]
+  preferences[:emoji] = ["emoji"]
+  Catalog.new(providers(), preferences, ["latin", "cjk"]) catch e { panic("{e}") }
+}
+
+fn shown(text: Str) -> Text {
+  catalog = fonts()
+  var out = ""
+  for run in split_text(catalog, text).runs {
+    out.add("{if run.provider is some(id) { catalog.name(id) } else { "?" }}<{run.text}>")
+  }
+
+  out
+}
+
+test "scripts choose the font, and spaces, digits and brackets follow" {
+  expect shown("") == ""
+  expect shown("Tokyo (東京) 2027") == "latin<Tokyo (>cjk<東京>latin<) 2027>"
+  expect shown("東京(Tokyo) 2027") == "cjk<東京(>latin<Tokyo>cjk<) 2027>"
+  expect shown("a「b」c") == "latin<a>cjk<「>latin<b>cjk<」>latin<c>"
+}
+
+test "a joined emoji stays whole, and doesn't take the digits after it" {
+  expect shown("東👩\u{200d}🔬 42") == "cjk<東>emoji<👩\u{200d}🔬>cjk< 42>"
+}
+
+test "a letter is uncovered along with an accent that nobody has" {
+  expect shown("e\u{301}e\u{302}") == "latin<e\u{301}>?<e\u{302}>"
+  expect split_text(fonts(), "é e\u{302}א").uncovered
+    == [Grapheme { text: "e\u{302}", start: 3 }, Grapheme { text: "א", start: 6 }]
+}
+
+// Pieces that combine into longer graphemes, or that pair, in many ways.
+const pieces: List<Text> = [
+  "a",
+  "東",
+  "א",
+  " ",
+  "1",
+  "(",
+  ")",
+  "「",
+  "」",
+  "\r",
+  "\n",
+  "\u{301}",
+  "\u{302}",
+  "\u{200d}",
+  "\u{fe0f}",
+  "👩",
+  "🇯",
+  "\u{600}",
+]
+
+test "the runs spell out text that's made of awkward pieces" (picks: List<u8>) {
+  check_runs(picks.map(pick => pieces[Int(pick) % pieces.size]).join(""))
+}
+
+test "the runs spell out any text" (text: Text) { check_runs(text) }
+
+fn check_runs(text: Str) {
+  split = split_text(fonts(), text)
+  var joined = "", uncovered = List<Grapheme>()
+  for i, run in split.runs {
+    expect run.start == joined.size and not run.text.is_empty()
+    expect unicode.grapheme_start(text, run.start) == run.start
+    expect i == 0 or run.provider != split.runs[i - 1].provider
+    for grapheme in unicode.graphemes(run.text) {
+      if run.provider is some(id) {
+        expect covers(providers()[id], grapheme)
+      } else {
+        uncovered.push(Grapheme { text: grapheme, start: joined.size })
+      }
+
+      joined.add(grapheme)
+    }
+  }
+
+  expect joined == text
+  expect split.uncovered == uncovered
+}
+
+fn covers(provider: Provider, text: Str) -> Bool {
+  text.char_list().all(c => provider.ranges.any(each => each.first <= Int(c) <= each.last))
+}
