@@ -1,0 +1,50 @@
+// Picks fonts for each of its arguments, or for a sample if there are none.
+
+import fallback { Catalog, Provider, Range }
+import fallback/text { TextClass, split_text }
+
+const sample = "Tokyo (東京) says 「Привет!」 👩\u{200d}🔬 42 שלום"
+
+fn fonts() -> Catalog<TextClass> {
+  ascii = Range { first: 0x20, last: 0x7e }
+  accented = Range { first: 0xa0, last: 0x36f }
+  cyrillic = Range { first: 0x400, last: 0x4ff }
+  japanese = Range { first: 0x3000, last: 0x9fff }
+  pictures = Range { first: 0x1f1e6, last: 0x1faff }
+  joiner = Range { first: 0x200d, last: 0x200d }
+  selectors = Range { first: 0xfe0e, last: 0xfe0f }
+  providers = [
+    Provider { name: "Serif", ranges: [ascii, accented] },
+    Provider { name: "Sans", ranges: [ascii, accented, cyrillic] },
+    Provider { name: "Mincho", ranges: [ascii, cyrillic, japanese] },
+    Provider {
+      name: "Emoji",
+      ranges: [ascii, pictures, joiner, selectors],
+      attracts_neutrals: false,
+    },
+  ]
+
+  var preferences = Map<TextClass, List<Text>>()
+  preferences[:script(:cyrillic)] = ["Sans"]
+  preferences[:script(:han)] = ["Mincho"]
+  preferences[:emoji] = ["Emoji"]
+  Catalog.new(providers, preferences, last_resort: ["Serif", "Sans", "Mincho"])
+}
+
+fn print_runs(catalog: Catalog<TextClass>, text: Str) {
+  split = split_text(catalog, text)
+  for run in split.runs {
+    font = if run.provider is some(id) { catalog.name(id) } else { "(none)" }
+    Console.print("{font.pad_end(7)}\"{run.text}\"")
+  }
+
+  for grapheme in split.uncovered {
+    Console.print("No font has {grapheme.text}, at byte {grapheme.start}")
+  }
+}
+
+fn main() {
+  catalog = fonts()
+  if Env.args().is_empty() { print_runs(catalog, sample) }
+  for argument in Env.args() { print_runs(catalog, argument.utf8_lossy()) }
+}
