@@ -31,8 +31,9 @@ test "brackets pair as they do in Unicode's bidirectional algorithm" {
   expect pairs_in("a(b[c]d)") == [(1, 7), (3, 5)]
 }
 
+// At this depth, searching the open brackets for each stray one would run out of time.
 test "depth has no limit, and stray closing brackets don't disturb it" {
-  depth = 20_000
+  depth = 200_000
   pairs = pairs_in("(".repeat(depth) + "]".repeat(depth) + ")".repeat(depth))
   expect pairs == List.filled_by(depth, at => (at, 3 * depth - 1 - at))
 }

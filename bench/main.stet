@@ -1,0 +1,38 @@
+// Times the package on ordinary text, and on input that would make a naive search quadratic.
+
+import fallback { Catalog, Provider, Range }
+import fallback/text { TextClass, split_text }
+
+// 200 fonts of 1,000 ranges each. Only the last has Han, so each ideograph tries them all.
+fn fonts() -> Catalog<TextClass> {
+  var providers = List<Provider>()
+  for id in 0..200 {
+    var ranges =
+      List.filled_by(1000, i => Range { first: u32(0x20000 + 3 * i), last: u32(0x20001 + 3 * i) })
+    ranges.push(Range { first: 0x20, last: if id == 199 { 0x9fff } else { 0x4ff } })
+    providers.push(Provider { name: "font {id}", ranges })
+  }
+
+  var preferences = Map<TextClass, List<Text>>()
+  preferences[:script(:hiragana)] = ["font 199"]
+  Catalog.new(providers, preferences, providers.map(provider => provider.name))
+}
+
+fn time(catalog: Catalog<TextClass>, label: Str, text: Str) {
+  start = Clock.monotonic()
+  runs = split_text(catalog, text).runs
+  elapsed = (Clock.monotonic() - start).ms()
+  Console.print("{label}: {text.char_count()} characters, {runs.size} runs, {elapsed} ms")
+}
+
+fn main() {
+  catalog = fonts()
+  million = 1_000_000
+  time(catalog, "mixed", "Hello (ひらがな), мир! 1".repeat(million / 20))
+  time(catalog, "last of 200 fonts", "語".repeat(million))
+  time(catalog, "only spaces", " ".repeat(million))
+  time(catalog, "nested", "(".repeat(million / 2) + ")".repeat(million / 2))
+  time(catalog, "mismatched", "(".repeat(million / 2) + "]".repeat(million / 2))
+  time(catalog, "one cluster", "e" + "\u{301}".repeat(million - 1))
+  time(catalog, "one cluster that nobody covers", "e" + "\u{301}".repeat(million - 2) + "\u{fe00}")
+}
