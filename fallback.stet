@@ -73,7 +73,8 @@ pub fn split<Class: Key + Owned>(catalog: Catalog<Class>, clusters: [Cluster<Cla
     }
   }
 
-  // Exactly the clusters with no provider are reported.
+  // Exactly the clusters with no provider are reported, in order and once each.
+  claim is_rising(result.uncovered)
   claim every run in result.runs {
     every at in run.start..run.end { result.uncovered.has(at) == (run.provider is none) }
   }
@@ -83,6 +84,7 @@ pub fn split<Class: Key + Owned>(catalog: Catalog<Class>, clusters: [Cluster<Cla
 }
 
 fn positions_of_uncovered(chosen: [ProviderId?]) -> List<Size> {
+  claim is_rising(result)
   claim every at: Size { result.has(at) == (at < chosen.size and chosen[at] is none) }
 
   var positions = List<Size>()
@@ -91,4 +93,8 @@ fn positions_of_uncovered(chosen: [ProviderId?]) -> List<Size> {
   }
 
   positions
+}
+
+spec fn is_rising(positions: [Size]) -> Bool {
+  every i in 1..positions.size { positions[i - 1] < positions[i] }
 }
