@@ -10,5 +10,12 @@
 3. A cluster that isn't neutral goes to the first preferred provider that covers all of it, whatever is around it.
 4. Adjacent runs never have the same provider.
 5. Every cluster that has no provider is reported, and none is left without one if a preferred provider covers it.
-6. A neutral cluster, such as a space, doesn't interrupt a run whose provider covers it, unless it's a paired bracket.
-7. Paired brackets get the same provider if a preferred or a neighboring one covers both.
+6. A neutral cluster, such as a space, doesn't interrupt a run whose provider covers it, unless it's a paired bracket or the provider was set not to attract neutrals.
+7. Paired brackets get the same provider if a preferred one, or one that the text around or inside offers, covers both.
+
+## Other rules
+- A cluster with no symbols is accepted, and every provider covers it.
+- A provider with no ranges, an empty list and a name that's repeated within a list are all accepted.
+- In text, quotation marks are neutral and aren't paired, since which one opens depends on the language.
+- In text, private-use and unassigned characters are strong, and their class is `:script(:unknown)`.
+- In text, a character is an emoji if Unicode shows it as one by default, or if U+FE0F or a skin tone asks for that. U+FE0E makes it text.

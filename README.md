@@ -1,2 +1,108 @@
 # fallback
-Splits a sequence into runs, and gives each run to a preferred provider that covers it. SPEC.md has the brief.
+Mixed text may need several fonts, speech voices or encodings. This package splits a sequence into runs, and gives each run to a preferred *provider* that covers it. It keeps clusters whole, lets spaces and punctuation stay with their neighbors, keeps paired brackets together, and reports whatever nobody covers.
+
+Add it to a Stet project with `stet add PATH/TO/THIS/FOLDER text/fallback`.
+
+## Splitting text
+```stet
+import text/fallback { Catalog, Provider, Range }
+import text/fallback/text { TextClass, split_text }
+
+fn main() {
+  ascii = Range { first: 0x20, last: 0x7e }
+  providers = [
+    Provider { name: "Serif", ranges: [ascii] },
+    Provider { name: "Mincho", ranges: [ascii, Range { first: 0x3000, last: 0x9fff }] },
+  ]
+
+  var preferences = Map<TextClass, List<Text>>()
+  preferences[:script(:han)] = ["Mincho"]
+  fonts = Catalog.new(providers, preferences, last_resort: ["Serif", "Mincho"])
+
+  for run in split_text(fonts, "Tokyo (東京) ☃").runs {
+    font = if run.provider is some(id) { fonts.name(id) } else { "nobody" }
+    Console.print("{font}: <{run.text}>")
+  }
+}
+```
+```text
+Serif: <Tokyo (>
+Mincho: <東京>
+Serif: <) >
+nobody: <☃>
+```
+The clusters are graphemes, and each one's class is its script or `:emoji`. Those with no script, such as spaces, digits and punctuation, are neutral, and their class is `:script(:common)`. Each run has its byte offset, and the result's `uncovered` lists the graphemes that got no provider.
+
+Every code point has to be covered, even a line break, a joiner or a variation selector. Fonts often leave those out of their tables, so add them to a font's ranges. Give an emoji font `attracts_neutrals: false`, or it will take the spaces and digits that follow an emoji.
+
+demo/main.stet is a longer example, which splits its arguments. Build it with `stet build demo/main.stet`.
+
+## Your own symbols, classes and clusters
+A symbol is any u32, and a class is any type that can be a Map's key.
+```stet
+import text/fallback { Catalog, Cluster, Provider, Range, Symbol }
+
+type Language = english | french
+
+fn main() {
+  providers = [
+    Provider { name: "Ann", ranges: [Range { first: 0, last: 9 }] },
+    Provider { name: "Luc", ranges: [Range { first: 0, last: 19 }] },
+  ]
+
+  var preferences = Map<Language, List<Text>>()
+  preferences[:english] = ["Ann", "Luc"]
+  preferences[:french] = ["Luc"]
+  voices = Catalog.new(providers, preferences)
+
+  sounds: List<Symbol> = [1, 2, 0, 3, 15, 99]
+  clusters: List<Cluster<Language>> = [
+    Cluster { symbols: sounds[0..2], class: :english },
+    Cluster { symbols: sounds[2..3], class: :french, role: :neutral },  // A pause.
+    Cluster { symbols: sounds[3..5], class: :english },  // Ann can't say 15.
+    Cluster { symbols: sounds[5..6], class: :french },
+  ]
+
+  split = fallback.split(voices, clusters)
+  for run in split.runs {
+    if run.provider is some(id) { Console.print("{voices.name(id)}: {run.start}..{run.end}") }
+  }
+
+  Console.print("uncovered: {split.uncovered}")
+}
+```
+```text
+Ann: 0..2
+Luc: 2..3
+uncovered: [3]
+```
+A run is `clusters[run.start..run.end]`, and its provider is a position in `providers`. Clusters that nobody covers form runs whose provider is none. `Catalog.new` fails on a repeated name, an unknown name or a range that runs backward.
+
+## How a provider is chosen
+A class's *list* is its preferences, followed by `last_resort`. Each cluster goes to the first of these candidates that covers all of it.
+
+| Role | Candidates, in order |
+|-|-|
+| `:strong`, the default | Its list. |
+| `:neutral` | The provider of the cluster just before it, of the next strong cluster, and of the last strong cluster. Then its list. |
+| `:open(kind)` and `:close(kind)`, as a pair | The provider of the cluster just before the pair, of the last strong cluster before it, and of the next one after it. Then that of the first and the last strong cluster inside. Then the opening bracket's list, and the closing one's. A candidate has to cover both. |
+
+- The search for a strong neighbor passes over clusters that are uncovered. A provider with `attracts_neutrals: false` is passed over too, and only gets a neutral cluster through a list.
+- A closing bracket pairs with the latest open one of its kind, and any that were opened since then stay unpaired. A bracket is treated as neutral if it has no partner, or if no candidate covers both.
+
+The time is linear in the input, times the number of providers that are tried. In bench/main.stet, a million characters of mixed text take about 0.1 s and under 100 MB. They take about 6 s if each has to try 200 fonts of 1,000 ranges.
+
+## What's proved
+These hold whenever `Catalog.new` and `split` return.
+- A catalog has exactly the coverage and the lists that it was given.
+- The runs cover the clusters exactly and in order, none is empty, and none splits a cluster.
+- Adjacent runs never have the same provider.
+- A strong cluster goes to the first provider on its list that covers all of it.
+- No provider is given a symbol that it lacks.
+- `uncovered` lists exactly the clusters with no provider, in order, and nobody on their lists covers them.
+- A `:neutral` cluster stays in the run before it, if that run's provider covers it and attracts neutrals.
+- Two brackets that were found to be a pair have one provider, if any on their lists covers both. Finding the pairs is only tested.
+
+The proofs are checked for the class types that the package itself uses.
+
+The order of the other candidates for neutral clusters and brackets is only tested, against a slow model on 20,000 random inputs. So is that valid input is never refused and never panics. The errors and all that `split_text` adds (graphemes, classes, its table of brackets and byte offsets) are tested by examples and generated text. That a provider's id belongs to the catalog is checked at run time, as an index is.
