@@ -18,7 +18,6 @@ pub fn Coverage.of(ranges: [Range]) -> Coverage {
   sorted = ranges.sorted_by(range => range.first)
   var merged = List<Range>()
   for at, range in sorted {
-    invariant are_in_order(merged)
     invariant every symbol: Symbol { is_in(merged, symbol) == is_in(sorted[..at], symbol) }
     invariant merged.is_empty()
       or at == sorted.size

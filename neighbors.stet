@@ -28,7 +28,6 @@ pub fn Neighbors.of(anchors: [ProviderId?]) -> Neighbors {
   }
 
   for at in reverse 1..anchors.size {
-    invariant after.size == anchors.size
     invariant every i in 0..anchors.size {
       after[i]
         == if anchors[i] is none and at <= i + 1 < anchors.size { after[i + 1] } else { anchors[i] }

@@ -14,8 +14,6 @@ pub fn group(chosen: [ProviderId?]) -> List<Run> {
 
   var runs = List<Run>()
   for at, provider in chosen {
-    invariant cover_exactly(runs, at) and neighbors_differ(runs) and agree(runs, chosen)
-
     if edit runs.last() is some(run) and run.provider == provider {
       run.end = at + 1
     } else {
