@@ -28,3 +28,71 @@ test "the table has 64 pairs, each of an opening and a closing bracket" {
     expect (Int(closer) - Int(opener)).abs() <= 3
   }
 }
+
+// These were printed from Unicode's Bidi_Paired_Bracket property, and not from `bracket_pairs`.
+// Those that could be mistaken for others are escaped.
+const unicode_pairs = """
+  () [] \{} ༺༻ ༼༽ ᚛᚜ ⁅⁆ ⁽⁾ ₍₎ ⌈⌉ ⌊⌋ \u{2329}\u{232a} ❨❩ ❪❫ ❬❭ ❮❯
+  ❰❱ ❲❳ \u{2774}\u{2775} ⟅⟆ ⟦⟧ ⟨⟩ ⟪⟫ ⟬⟭ ⟮⟯ ⦃⦄ ⦅⦆ ⦇⦈ ⦉⦊ ⦋⦌ ⦍⦐ ⦏⦎
+  ⦑⦒ ⦓⦔ ⦕⦖ ⦗⦘ ⧘⧙ ⧚⧛ ⧼⧽ ⸢⸣ ⸤⸥ ⸦⸧ ⸨⸩ ⹕⹖ ⹗⹘ ⹙⹚ ⹛⹜ 〈〉
+  《》 「」 『』 【】 〔〕 〖〗 〘〙 〚〛 ﹙﹚ \u{fe5b}\u{fe5c} ﹝﹞ （） ［］ \u{ff5b}\u{ff5d} ｟｠ ｢｣
+  """
+
+test "each bracket pairs with the one that Unicode says" {
+  expect unicode_pairs.words().count() == bracket_pairs.size
+  for pair in unicode_pairs.words() {
+    [opener, closer] = pair.char_list() else panic("a pair has two characters")
+    expect role_alone(opener) == :open(u32(opener))
+    expect role_alone(closer) == :close(u32(opener))
+  }
+}
+
+test "letters, emoji, and private-use and unassigned characters are strong" {
+  expect role_alone(each('a', 'ب', 'ひ', 'カ', '語', '한', 'я', 'א', 'क', 'ก')) == :strong
+  expect role_alone(each('😀', '\u{e000}', '\u{10fffd}', '\u{378}', '\u{10ffff}')) == :strong
+}
+
+test "quotation marks and comparison signs are neutral, and aren't brackets" {
+  for c in "\"'«»‘’‚“”„‹›\u{301d}\u{301e}<>".chars { expect role_alone(c) == :neutral }
+}
+
+test "every character by itself has the class and role that Unicode's tables imply" {
+  set_time_limit(120s)
+  brackets = Set.of(unicode_pairs.words().list().join("").char_list())
+  pictures = codes_having("Emoji_Presentation")
+  for code in 0..=0x10ffff {
+    c = Char.of(u32(code)) else continue
+    script = unicode.script(c)
+    found = (class_of("{c}"), role_alone(c))
+    if pictures.has(code) {
+      expect (code, found) == (code, (:emoji, :strong))
+    } else if brackets.has(c) {
+      // Tibetan and Ogham have brackets of their own.
+      expect found.0 == :script(script) and found.1 is :open(_) | :close(_)
+    } else if script is :common | :inherited {
+      expect (code, found) == (code, (:script(:common), :neutral))
+    } else {
+      expect (code, found) == (code, (:script(script), :strong))
+    }
+  }
+}
+
+test "each selector has its way with every character that can be an emoji" {
+  for code in codes_having("Emoji") {
+    c = Char.of(u32(code)) else panic("an emoji is a character")
+    expect class_of("{c}\u{fe0f}") == :emoji
+    expect class_of("{c}\u{fe0e}") == :script(:common)
+  }
+}
+
+fn role_alone(c: Char) -> Role { role_of(symbol_of(c), class_of("{c}")) }
+
+fn codes_having(property: Str) -> Set<Int> {
+  ends = unicode.property_ranges(property) else panic("Unicode has this property")
+  var codes = Set<Int>()
+  for range in ends.chunks(2) {
+    for code in range[0]..=range[1] { codes.add(code) }
+  }
+
+  codes
+}
