@@ -8,10 +8,10 @@ const provider_count = 5
 const symbol_count = 6
 const class_count = 3
 
-data Piece { symbols: List<Symbol>, class: Int, role: Role }
+pub data Piece { symbols: List<Symbol>, class: Int, role: Role }
 
-// The last class has no list of its own.
-data World {
+// A class is a position in `lists`. One that is past the end has no list of its own.
+pub data World {
   providers: List<Provider>,
   lists: List<List<Size>>,
   last_resort: List<Size>,
@@ -38,7 +38,7 @@ fn actual(world: World) -> Split {
   fallback.split(catalog, clusters)
 }
 
-fn World.expected(self) -> Split {
+pub fn World.expected(self) -> Split {
   var chosen = List<Size?>(), promised = Map<Int, Size>()
   for at, piece in @pieces {
     previous = @if_attracting(chosen.last() else none)

@@ -1,0 +1,118 @@
+// Compares `split_text` with the slow model, for random fonts and lists. The text is made of
+// graphemes that were classified by hand, so the answer owes nothing to the package's own tables.
+
+import fallback { Catalog, Provider, Range, Role, Symbol }
+import random
+import fallback/text { Grapheme, TextClass, TextRun, split_text }
+import ./model { Piece, World }
+
+data Sample { text: Text, class: TextClass = :script(:common), role: Role = :strong }
+
+// These stay apart in any order. In many, the first code point alone, or the last, would give
+// another class or role, or be covered by other fonts.
+const samples: List<Sample> = [
+  Sample { text: "a", class: :script(:latin) },
+  Sample { text: "a\u{301}", class: :script(:latin) },
+  Sample { text: "a\u{fe0f}", class: :script(:latin) },
+  Sample { text: "東", class: :script(:han) },
+  Sample { text: "ひ", class: :script(:hiragana) },
+  Sample { text: "ب", class: :script(:arabic) },
+  Sample { text: "\u{600}1", class: :script(:arabic) },
+  Sample { text: "\u{600})", class: :script(:arabic) },
+  Sample { text: " \u{93f}", class: :script(:devanagari) },
+  Sample { text: "\u{e000}", class: :script(:unknown) },
+  Sample { text: "\u{10ffff}", class: :script(:unknown) },
+  Sample { text: "👩", class: :emoji },
+  Sample { text: "👩\u{200d}🔬", class: :emoji },
+  Sample { text: "🇯🇵", class: :emoji },
+  Sample { text: "1\u{fe0f}\u{20e3}", class: :emoji },
+  Sample { text: " ", role: :neutral },
+  Sample { text: " \u{301}", role: :neutral },
+  Sample { text: "1", role: :neutral },
+  Sample { text: "\r\n", role: :neutral },
+  Sample { text: "«", role: :neutral },
+  Sample { text: "»", role: :neutral },
+  Sample { text: "⌚\u{fe0e}", role: :neutral },
+  Sample { text: "(", role: :open('(') },
+  Sample { text: "(\u{301}", role: :open('(') },
+  Sample { text: "(\u{93f}", class: :script(:devanagari), role: :open('(') },
+  Sample { text: ")", role: :close('(') },
+  Sample { text: ")\u{fe0f}", role: :close('(') },
+  Sample { text: "\u{3008}", role: :open(0x3008) },
+  Sample { text: "\u{3009}", role: :close(0x3008) },
+  Sample { text: "\u{300a}", role: :open(0x300a) },
+  Sample { text: "\u{300b}", role: :close(0x300a) },
+]
+
+// The classes that have lists. Han has only the last resorts.
+const classes: List<TextClass> = [
+  :emoji,
+  :script(:arabic),
+  :script(:common),
+  :script(:devanagari),
+  :script(:hiragana),
+  :script(:latin),
+  :script(:unknown),
+]
+
+const font_count = 4
+
+test "split_text agrees with the model" {
+  for seed in 0..10_000 {
+    var rng = random.new(u64(seed))
+    picked = List.filled_by(rng.below(20), _ => samples[rng.below(samples.size)])
+    world = World {
+      providers: List.filled_by(font_count, id => random_font(edit rng, id)),
+      lists: classes.map(_ => random_list(edit rng)),
+      last_resort: random_list(edit rng),
+      pieces: picked.map(sample => piece_of(sample)),
+    }
+
+    compare(seed, world, picked.map(sample => sample.text))
+  }
+}
+
+fn compare(seed: Int, world: World, graphemes: [Text]) {
+  var preferences = Map<TextClass, List<Text>>()
+  for i, class in classes { preferences[class] = world.lists[i].map(id => "{id}") }
+  catalog = Catalog.new(world.providers, preferences, world.last_resort.map(id => "{id}"))
+
+  text = graphemes.join("")
+  actual = split_text(catalog, text)
+  expected = world.expected()
+  expect (seed, actual.runs.size) == (seed, expected.runs.size)
+  for i, run in expected.runs {
+    own = graphemes[run.start..run.end].join("")
+    start = graphemes[..run.start].join("").size
+    expect (seed, actual.runs[i]) == (seed, TextRun { text: own, start, provider: run.provider })
+  }
+
+  expect (seed, actual.uncovered.size) == (seed, expected.uncovered.size)
+  for i, at in expected.uncovered {
+    start = graphemes[..at].join("").size
+    expect (seed, actual.uncovered[i]) == (seed, Grapheme { text: graphemes[at], start })
+  }
+}
+
+fn piece_of(sample: Sample) -> Piece {
+  class = classes.find(sample.class) else classes.size
+  Piece { symbols: symbols_of(sample), class, role: sample.role }
+}
+
+fn symbols_of(sample: Sample) -> List<Symbol> { sample.text.char_list().map(c => u32(c)) }
+
+const all_symbols = Set.of(samples.flat_map(sample => symbols_of(sample))).keys()
+
+// A font has about two thirds of the code points.
+fn random_font(edit rng: random.Rng, id: Int) -> Provider {
+  var ranges = List<Range>()
+  for symbol in all_symbols {
+    if rng.below(3) > 0 { ranges.push(Range { first: symbol, last: symbol }) }
+  }
+
+  Provider { name: "{id}", ranges, attracts_neutrals: rng.below(5) > 0 }
+}
+
+fn random_list(edit rng: random.Rng) -> List<Size> {
+  List.filled_by(rng.below(3), _ => Size(rng.below(font_count)))
+}
