@@ -37,6 +37,11 @@ pub type Catalog<Class: Key + Owned> {
   preferences: Map<Class, List<ProviderId>>,
   last_resort: List<ProviderId>,
 }
+  claim @coverages.size == @names.size and @attracting.size == @names.size
+  claim every id in @last_resort { id < @names.size }
+  claim every _, list in @preferences {
+    every id in list { id < @names.size }
+  }
 
 // `preferences` names each class's providers, best first. Those in `last_resort` are tried after
 // them, and are the only ones for a class that has no list.
@@ -45,6 +50,18 @@ pub fn Catalog.new<Class: Key + Owned + Copy>(
   preferences: Map<Class, List<Text>>,
   last_resort: [Text] = [],
 ) -> Catalog<Class> fails CatalogError {
+  claim never panics
+  claim terminates
+
+  claim succeeds == is_valid(providers, preferences, last_resort)
+  claim if succeeds {
+    every id: ProviderId { result.has(id) == (id < providers.size) }
+  }
+
+  claim if succeeds {
+    every id, provider in providers { result.name(id) == provider.name }
+  }
+
   claim if succeeds {
     every id in 0..providers.size {
       every symbol: Symbol {
@@ -66,7 +83,23 @@ pub fn Catalog.new<Class: Key + Owned + Copy>(
   ids = ids_by_name(providers)
   last_ids = ids_of(last_resort, ids)
   var lists = Map<Class, List<ProviderId>>()
-  for class, names in preferences { lists[class] = ids_of(names, ids) + last_ids }
+  for class, names in preferences {
+    invariant every _, list in lists {
+      every id in list { id < providers.size }
+    }
+
+    invariant every other: Class {
+      lists.has(other) == (preferences.has(other) and not _rest.has(other))
+    }
+
+    invariant every done, list in lists {
+      are_named(providers, list, preferences[done] + last_resort)
+    }
+
+    invariant every done, _ in lists { are_known(providers, preferences[done]) }
+
+    lists[class] = ids_of(names, ids) + last_ids
+  }
 
   Catalog {
     names: providers.map(provider => provider.name),
@@ -78,12 +111,19 @@ pub fn Catalog.new<Class: Key + Owned + Copy>(
 }
 
 fn ids_by_name(providers: [Provider]) -> Map<Text, ProviderId> fails CatalogError {
+  claim succeeds == have_distinct_names(providers)
+  claim if succeeds {
+    every provider in providers { result.has(provider.name) }
+  }
+
   claim if succeeds {
     every name, id in result { id < providers.size and providers[id].name == name }
   }
 
   var ids = Map<Text, ProviderId>()
   for id, provider in providers {
+    invariant every name, earlier in ids { earlier < id and providers[earlier].name == name }
+
     if ids.has(provider.name) { fail :repeated_provider(provider.name) }
     ids[provider.name] = id
   }
@@ -92,10 +132,16 @@ fn ids_by_name(providers: [Provider]) -> Map<Text, ProviderId> fails CatalogErro
 }
 
 fn ids_of(names: [Text], ids: Map<Text, ProviderId>) -> List<ProviderId> fails CatalogError {
+  claim succeeds == every name in names { ids.has(name) }
+  claim if succeeds {
+    result.size == names.size and every i, id in result { ids.get(names[i]) == id }
+  }
+
   names.map(name => ids.get(name) else fail CatalogError.unknown_provider(name))
 }
 
 fn coverage_of(provider: Provider) -> Coverage fails CatalogError {
+  claim succeeds == runs_forward(provider)
   claim if succeeds {
     every symbol: Symbol {
       result.includes(symbol) == coverage.is_in(provider.ranges, symbol)
@@ -140,12 +186,41 @@ pub fn Catalog.first_choice(self, class: Class, symbols: [Symbol]) -> ProviderId
 
 // The claims are written in terms of these definitions.
 
+pub spec fn Catalog.has(self, provider: ProviderId) -> Bool { provider < @names.size }
+
 pub spec fn Catalog.includes(self, provider: ProviderId, symbol: Symbol) -> Bool {
   provider < @coverages.size and @coverages[provider].includes(symbol)
 }
 
 pub spec fn Catalog.includes_all(self, provider: ProviderId, symbols: [Symbol]) -> Bool {
   every symbol in symbols { @includes(provider, symbol) }
+}
+
+spec fn is_valid<Class: Key + Owned>(
+  providers: [Provider],
+  preferences: Map<Class, List<Text>>,
+  last_resort: [Text],
+) -> Bool {
+  have_distinct_names(providers)
+    and (every provider in providers { runs_forward(provider) })
+    and are_known(providers, last_resort)
+    and every _, names in preferences { are_known(providers, names) }
+}
+
+spec fn have_distinct_names(providers: [Provider]) -> Bool {
+  every i in 0..providers.size {
+    every j in 0..i { providers[j].name != providers[i].name }
+  }
+}
+
+spec fn runs_forward(provider: Provider) -> Bool {
+  every range in provider.ranges { range.first <= range.last }
+}
+
+spec fn are_known(providers: [Provider], names: [Text]) -> Bool {
+  every name in names {
+    any provider in providers { provider.name == name }
+  }
 }
 
 spec fn are_named(providers: [Provider], ids: [ProviderId], names: [Text]) -> Bool {
