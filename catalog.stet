@@ -188,6 +188,12 @@ pub fn Catalog.first_choice(self, class: Class, symbols: [Symbol]) -> ProviderId
 
 pub spec fn Catalog.has(self, provider: ProviderId) -> Bool { provider < @names.size }
 
+pub spec fn Catalog.has_all(self, choices: [ProviderId?]) -> Bool {
+  every choice in choices {
+    if choice is some(provider) { @has(provider) }
+  }
+}
+
 pub spec fn Catalog.includes(self, provider: ProviderId, symbol: Symbol) -> Bool {
   provider < @coverages.size and @coverages[provider].includes(symbol)
 }

@@ -10,16 +10,19 @@ pub fn choose<Class: Key + Owned>(
   catalog: Catalog<Class>,
   clusters: [Cluster<Class>],
 ) -> List<ProviderId?> {
+  claim never panics
   claim result.size == clusters.size
+  claim catalog.has_all(result)
   claim every at, cluster in clusters { is_allowed(catalog, cluster, result[at]) }
   claim every at in 1..clusters.size { stays(catalog, clusters[at], result[at], result[at - 1]) }
   claim pairs_are_kept(catalog, clusters, brackets.partners(clusters), result, clusters.size)
 
   var chosen = clusters.map(cluster => choose_if_strong(catalog, cluster))
   nearest = Neighbors.of(chosen.map(choice => offer_of(catalog, choice)))
+  prove catalog.has_all(nearest.before) and catalog.has_all(nearest.after)
   partners = brackets.partners(clusters)
   for at, cluster in clusters {
-    invariant chosen.size == clusters.size
+    invariant chosen.size == clusters.size and catalog.has_all(chosen)
     invariant every i in 0..clusters.size {
       if i < at or clusters[i].role is :strong or chosen[i] is not none {
         is_allowed(catalog, clusters[i], chosen[i])
@@ -95,7 +98,11 @@ fn choose_for_pair<Class: Key + Owned>(
   closer: Cluster<Class>,
   offers: [ProviderId?],
 ) -> ProviderId? {
-  claim if result is some(provider) { includes_both(catalog, provider, opener, closer) }
+  proved require catalog.has_all(offers)
+  claim if result is some(provider) {
+    catalog.has(provider) and includes_both(catalog, provider, opener, closer)
+  }
+
   claim if offers.size > 0 and can_share(catalog, opener, closer, offers[0]) { result is not none }
 
   for offer in offers {

@@ -26,6 +26,8 @@ pub data Split { runs: List<Run>, uncovered: List<Size> }
 
 // Gives each cluster to a provider, and groups the clusters into runs.
 pub fn split<Class: Key + Owned>(catalog: Catalog<Class>, clusters: [Cluster<Class>]) -> Split {
+  claim never panics
+  claim terminates
   claim runs.cover_exactly(result.runs, clusters.size)
   claim runs.neighbors_differ(result.runs)
 
