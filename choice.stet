@@ -1,6 +1,7 @@
 // Chooses each cluster's provider.
 
 import ./brackets
+import ./candidates { first_listed, just_before }
 import ./catalog { Catalog, ProviderId }
 import ./cluster { Cluster }
 import ./neighbors { Neighbors }
@@ -16,9 +17,12 @@ pub fn choose<Class: Key + Owned>(
   claim every at, cluster in clusters { is_allowed(catalog, cluster, result[at]) }
   claim every at in 1..clusters.size { stays(catalog, clusters[at], result[at], result[at - 1]) }
   claim pairs_are_kept(catalog, clusters, brackets.partners(clusters), result, clusters.size)
+  claim candidates.are_followed(catalog, clusters, brackets.partners(clusters), result)
 
   var chosen = clusters.map(cluster => choose_if_strong(catalog, cluster))
-  nearest = Neighbors.of(chosen.map(choice => offer_of(catalog, choice)))
+  anchors = chosen.map(choice => offer_of(catalog, choice))
+  prove anchors == candidates.strong_offers(catalog, clusters)
+  nearest = Neighbors.of(anchors)
   prove catalog.has_all(nearest.before) and catalog.has_all(nearest.after)
   partners = brackets.partners(clusters)
   for at, cluster in clusters {
@@ -35,6 +39,9 @@ pub fn choose<Class: Key + Owned>(
 
     invariant every i in 1..at { stays(catalog, clusters[i], chosen[i], chosen[i - 1]) }
     invariant pairs_are_kept(catalog, clusters, partners, chosen, at)
+    invariant every i in 0..clusters.size {
+      chosen[i] == settled(catalog, clusters, partners, chosen, i, at)
+    }
 
     // A closing bracket may have been given a provider along with its partner.
     if cluster.role is :strong or chosen[at] is not none { continue }
@@ -68,6 +75,13 @@ fn choose_if_strong<Class: Key + Owned>(
   catalog: Catalog<Class>,
   cluster: Cluster<Class>,
 ) -> ProviderId? {
+  claim result
+    == if cluster.role is :strong {
+      first_listed(catalog, cluster.class, cluster.symbols)
+    } else {
+      none
+    }
+
   if cluster.role is :strong { catalog.first_choice(cluster.class, cluster.symbols) } else { none }
 }
 
@@ -83,6 +97,10 @@ fn choose_for_neutral<Class: Key + Owned>(
   cluster: Cluster<Class>,
   offers: [ProviderId?],
 ) -> ProviderId? {
+  claim result
+    == (candidates.first_covering(catalog, offers, cluster.symbols)
+      else first_listed(catalog, cluster.class, cluster.symbols))
+
   for offer in offers {
     if offer is some(provider) and catalog.covers(provider, cluster.symbols) { return provider }
   }
@@ -104,6 +122,11 @@ fn choose_for_pair<Class: Key + Owned>(
   }
 
   claim if offers.size > 0 and can_share(catalog, opener, closer, offers[0]) { result is not none }
+  spec both = opener.symbols + closer.symbols
+  claim result
+    == (candidates.first_covering(catalog, offers, both)
+      else first_listed(catalog, opener.class, both)
+      else first_listed(catalog, closer.class, both))
 
   for offer in offers {
     if offer is some(provider) and covers_both(catalog, provider, opener, closer) {
@@ -211,4 +234,34 @@ spec fn includes_both<Class: Key + Owned>(
   b: Cluster<Class>,
 ) -> Bool {
   catalog.includes_all(provider, a.symbols) and catalog.includes_all(provider, b.symbols)
+}
+
+// What a cluster has been given once `choose` has dealt with those before `end`.
+spec fn settled<Class: Key + Owned>(
+  catalog: Catalog<Class>,
+  clusters: [Cluster<Class>],
+  partners: [Size?],
+  chosen: [ProviderId?],
+  at: Int,
+  end: Int,
+) -> ProviderId? {
+  cluster = clusters[at]
+  if cluster.role is :strong { return first_listed(catalog, cluster.class, cluster.symbols) }
+  if partners[at] is some(other)
+      and min(at, other) < end
+      and candidates.for_pair(
+        catalog,
+        clusters,
+        min(at, other),
+        max(at, other),
+        just_before(chosen, min(at, other)),
+      ) is some(provider) {
+    return provider
+  }
+
+  if at < end {
+    candidates.for_neutral(catalog, clusters, at, just_before(chosen, at))
+  } else {
+    none
+  }
 }

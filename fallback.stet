@@ -4,6 +4,7 @@
 pub module
 
 import ./brackets
+import ./candidates
 import ./catalog as catalogs
 import ./choice
 import ./cluster as clustering
@@ -74,6 +75,11 @@ pub fn split<Class: Key + Owned>(catalog: Catalog<Class>, clusters: [Cluster<Cla
       }
     }
   }
+
+  // Every cluster goes to the first of its candidates that covers it.
+  spec given = runs.providers_of(result.runs)
+  claim given.size == clusters.size and runs.agree(result.runs, given)
+  claim candidates.are_followed(catalog, clusters, partners, given)
 
   // Exactly the clusters with no provider are reported, in order and once each.
   claim is_rising(result.uncovered)

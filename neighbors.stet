@@ -22,6 +22,9 @@ pub fn Neighbors.of(anchors: [ProviderId?]) -> Neighbors {
       }
   }
 
+  claim every at in 0..anchors.size { result.before[at] == last_up_to(anchors, at) }
+  claim every at in 0..anchors.size { result.after[at] == first_from(anchors, at) }
+
   var before = copy anchors, after = copy anchors
   for at in 1..anchors.size {
     if before[at] is none { before[at] = before[at - 1] }
@@ -37,4 +40,16 @@ pub fn Neighbors.of(anchors: [ProviderId?]) -> Neighbors {
   }
 
   Neighbors { before, after }
+}
+
+// The claims are written in terms of these definitions.
+
+pub spec fn last_up_to(anchors: [ProviderId?], at: Int) -> ProviderId? {
+  if not (0 <= at < anchors.size) { return none }
+  anchors[at] else last_up_to(anchors, at - 1)
+}
+
+pub spec fn first_from(anchors: [ProviderId?], at: Int) -> ProviderId? {
+  if not (0 <= at < anchors.size) { return none }
+  anchors[at] else first_from(anchors, at + 1)
 }

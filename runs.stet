@@ -11,9 +11,12 @@ pub fn group(chosen: [ProviderId?]) -> List<Run> {
   claim cover_exactly(result, chosen.size)
   claim neighbors_differ(result)
   claim agree(result, chosen)
+  claim providers_of(result) == chosen
 
   var runs = List<Run>()
   for at, provider in chosen {
+    invariant providers_of(runs) == chosen[..at]
+
     if edit runs.last() is some(run) and run.provider == provider {
       run.end = at + 1
     } else {
@@ -41,4 +44,9 @@ pub spec fn agree(runs: [Run], chosen: [ProviderId?]) -> Bool {
   every run in runs {
     run.end <= chosen.size and every at in run.start..run.end { chosen[at] == run.provider }
   }
+}
+
+// Each cluster's provider, as a caller would read it from the runs.
+pub spec fn providers_of(runs: [Run]) -> [ProviderId?] {
+  runs.flat_map(run => range_list(run.start, run.end).map(_ => run.provider))
 }
