@@ -17,6 +17,7 @@ type Unclosed { openers: List<Opener> = [], counts: Map<Symbol, Int> = Map() }
 // its limit on depth.
 pub fn partners<Class>(clusters: [Cluster<Class>]) -> List<Size?> {
   claim never panics
+  claim terminates
   claim are_pairs(clusters, result)
   claim closers_take_latest(clusters, result, clusters.size)
 

@@ -4,6 +4,7 @@ import ./brackets
 import ./candidates { first_listed, just_before }
 import ./catalog { Catalog, ProviderId }
 import ./cluster { Cluster }
+import ./eligibility
 import ./neighbors { Neighbors }
 
 // Returns each cluster's provider, or none for one that nobody covers.
@@ -16,8 +17,12 @@ pub fn choose<Class: Key + Owned>(
   claim catalog.has_all(result)
   claim every at, cluster in clusters { is_allowed(catalog, cluster, result[at]) }
   claim every at in 1..clusters.size { stays(catalog, clusters[at], result[at], result[at - 1]) }
-  claim pairs_are_kept(catalog, clusters, brackets.partners(clusters), result, clusters.size)
-  claim candidates.are_followed(catalog, clusters, brackets.partners(clusters), result)
+
+  spec pairs = brackets.partners(clusters)
+  claim pairs_are_kept(catalog, clusters, pairs, result, clusters.size)
+  claim candidates.are_followed(catalog, clusters, pairs, result)
+  claim eligibility.only_eligible_are_used(catalog, clusters, pairs, result)
+  claim eligibility.none_is_wasted(catalog, clusters, pairs, result)
 
   var chosen = clusters.map(cluster => choose_if_strong(catalog, cluster))
   anchors = chosen.map(choice => offer_of(catalog, choice))
@@ -68,6 +73,7 @@ pub fn choose<Class: Key + Owned>(
       choose_for_neutral(catalog, cluster, [previous, nearest.after[at], nearest.before[at]])
   }
 
+  proof eligibility.follows_from_candidates(catalog, clusters, partners, chosen)
   chosen
 }
 

@@ -9,6 +9,7 @@ import ./catalog as catalogs
 import ./choice
 import ./cluster as clustering
 import ./coverage
+import ./eligibility
 import ./runs
 
 pub type Symbol = coverage.Symbol
@@ -80,6 +81,13 @@ pub fn split<Class: Key + Owned>(catalog: Catalog<Class>, clusters: [Cluster<Cla
   spec given = runs.providers_of(result.runs)
   claim given.size == clusters.size and runs.agree(result.runs, given)
   claim candidates.are_followed(catalog, clusters, partners, given)
+
+  // Neutral clusters and brackets only go to preferred providers and to neighbors that attract
+  // them. A pair stays together if any of those covers both brackets.
+  claim if brackets.partners(clusters) returns pairs {
+    eligibility.only_eligible_are_used(catalog, clusters, pairs, given)
+      and eligibility.none_is_wasted(catalog, clusters, pairs, given)
+  }
 
   // Exactly the clusters with no provider are reported, in order and once each.
   claim is_rising(result.uncovered)

@@ -1,0 +1,100 @@
+// Who may get a neutral cluster or a bracket at all, whatever the order of the candidates. It's
+// worded in terms of what a caller sees, so that a mistake in candidates.stet doesn't carry over.
+
+import ./brackets
+import ./candidates
+import ./catalog { Catalog, ProviderId }
+import ./cluster { Cluster }
+import ./neighbors { first_from, last_up_to }
+
+part proofs/eligibility
+
+// No neutral cluster or bracket has a provider that's neither preferred nor an attracting neighbor.
+// A bracket is judged alone too, since it's treated as neutral if its pair has to be split.
+pub spec fn only_eligible_are_used<Class: Key + Owned>(
+  catalog: Catalog<Class>,
+  clusters: [Cluster<Class>],
+  partners: [Size?],
+  given: [ProviderId?],
+) -> Bool {
+  opaque
+  every at, cluster in clusters {
+    if cluster.role is not :strong and given[at] is some(provider) {
+      is_eligible(catalog, clusters, given, at, partners[at] else at, provider)
+        or is_eligible(catalog, clusters, given, at, at, provider)
+    }
+  }
+}
+
+// If an eligible provider covers both brackets of a pair, they have one provider. If one covers a
+// cluster that has no partner, that doesn't go without.
+pub spec fn none_is_wasted<Class: Key + Owned>(
+  catalog: Catalog<Class>,
+  clusters: [Cluster<Class>],
+  partners: [Size?],
+  given: [ProviderId?],
+) -> Bool {
+  opaque
+  every at, cluster in clusters {
+    every provider: ProviderId {
+      other = partners[at] else at
+      if cluster.role is not :strong and can_take(catalog, clusters, given, at, other, provider) {
+        given[at] is not none and given[other] == given[at]
+      }
+    }
+  }
+}
+
+spec fn can_take<Class: Key + Owned>(
+  catalog: Catalog<Class>,
+  clusters: [Cluster<Class>],
+  given: [ProviderId?],
+  at: Int,
+  other: Int,
+  provider: ProviderId,
+) -> Bool {
+  is_eligible(catalog, clusters, given, at, other, provider)
+    and catalog.includes_all(provider, clusters[at].symbols)
+    and catalog.includes_all(provider, clusters[other].symbols)
+}
+
+// `other` is the cluster's partner, or the cluster itself if it has none.
+spec fn is_eligible<Class: Key + Owned>(
+  catalog: Catalog<Class>,
+  clusters: [Cluster<Class>],
+  given: [ProviderId?],
+  at: Int,
+  other: Int,
+  provider: ProviderId,
+) -> Bool {
+  start = min(at, other)
+  is_neighbor = (start > 0 and given[start - 1] == provider)
+    or is_strong_neighbor(catalog, clusters, given, at, provider)
+    or is_strong_neighbor(catalog, clusters, given, other, provider)
+
+  catalog.preferred(clusters[at].class).has(provider)
+    or catalog.preferred(clusters[other].class).has(provider)
+    or (is_neighbor and attracts(catalog, provider))
+}
+
+// The provider has a strong cluster, and no strong one between that and `at` attracts neutrals.
+spec fn is_strong_neighbor<Class: Key + Owned>(
+  catalog: Catalog<Class>,
+  clusters: [Cluster<Class>],
+  given: [ProviderId?],
+  at: Int,
+  provider: ProviderId,
+) -> Bool {
+  opaque
+  any source in 0..clusters.size {
+    clusters[source].role is :strong
+      and given[source] == provider
+      and every between in min(source, at) + 1..max(source, at) {
+        not (clusters[between].role is :strong and attracts(catalog, given[between]))
+      }
+  }
+}
+
+spec fn attracts<Class: Key + Owned>(catalog: Catalog<Class>, choice: ProviderId?) -> Bool {
+  choice is some(provider) and catalog.has(provider) and catalog.attracts_neutrals(provider)
+}
