@@ -6,9 +6,9 @@
 
 pub module
 
-import unicode
 import ./classify
-import ./fallback { Catalog, Cluster, ProviderId, Symbol }
+import ./fallback { Catalog, ProviderId }
+import ./graphemes
 
 pub type TextClass = classify.TextClass
 
@@ -23,20 +23,12 @@ pub data TextSplit { runs: List<TextRun>, uncovered: List<Grapheme> }
 
 // Gives each grapheme to a provider, and groups the graphemes into runs.
 pub fn split_text(catalog: Catalog<TextClass>, text: Str) -> TextSplit {
-  var symbols = List<Symbol>()
-  for c in text.chars { symbols.push(classify.symbol_of(c)) }
+  claim never panics
+  claim terminates
 
-  // Cluster i is the bytes from offsets[i] up to offsets[i + 1].
-  var clusters = List<Cluster<TextClass>>(), offsets: List<Size> = [0]
-  var next_symbol = 0, next_byte = 0
-  for grapheme in unicode.graphemes(text) {
-    own = symbols[next_symbol..next_symbol + grapheme.char_count()]
-    class = classify.class_of(grapheme)
-    clusters.push(Cluster { symbols: own, class, role: classify.role_of(own[0], class) })
-    next_symbol += own.size
-    next_byte += grapheme.size
-    offsets.push(next_byte)
-  }
+  offsets = graphemes.offsets_of(text)
+  symbols = graphemes.symbols_of(text)
+  clusters = graphemes.clusters_of(text, offsets, symbols)
 
   split = fallback.split(catalog, clusters)
   var runs = List<TextRun>(), uncovered = List<Grapheme>()
