@@ -96,6 +96,11 @@ pub fn class_of(grapheme: Str) -> TextClass {
 }
 
 pub fn role_of(first: Symbol, class: TextClass) -> Role {
+  // Brackets aside, nothing that has a script or is an emoji can lose its first choice.
+  claim if not is_bracket(first) {
+    (result is :strong) == (class != :script(:common)) and result is :strong | :neutral
+  }
+
   if bracket_roles.get(first) is some(role) { return role }
   if class == :script(:common) { :neutral } else { :strong }
 }
@@ -130,3 +135,5 @@ fn roles_of(pairs: [(Symbol, Symbol)]) -> Map<Symbol, Role> {
 
   roles
 }
+
+pub spec fn is_bracket(symbol: Symbol) -> Bool { bracket_roles.has(symbol) }

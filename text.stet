@@ -7,8 +7,8 @@
 pub module
 
 import ./classify
-import ./fallback { Catalog, ProviderId }
-import ./graphemes
+import ./fallback { Catalog, ProviderId, Run }
+import ./graphemes { code_points, grapheme_at }
 
 pub type TextClass = classify.TextClass
 
@@ -26,20 +26,133 @@ pub fn split_text(catalog: Catalog<TextClass>, text: Str) -> TextSplit {
   claim never panics
   claim terminates
 
-  offsets = graphemes.offsets_of(text)
-  symbols = graphemes.symbols_of(text)
-  clusters = graphemes.clusters_of(text, offsets, symbols)
+  // Grapheme i is the bytes from starts[i] up to starts[i + 1].
+  spec starts = graphemes.offsets_of(text)
+  spec count = starts.size - 1
 
-  split = fallback.split(catalog, clusters)
-  var runs = List<TextRun>(), uncovered = List<Grapheme>()
-  for run in split.runs {
-    start = offsets[run.start]
-    runs.push(TextRun { text: text[start..offsets[run.end]], start, provider: run.provider })
+  claim spell_out(result.runs, text)
+  claim every run in result.runs { starts.has(run.start) }
+  claim every i in 1..result.runs.size { result.runs[i].provider != result.runs[i - 1].provider }
+
+  claim every run in result.runs {
+    every i in 0..count {
+      if run.includes(starts[i]) {
+        is_allowed(catalog, grapheme_at(text, starts, i), run.provider)
+      }
+    }
   }
 
-  for at in split.uncovered {
-    uncovered.push(Grapheme { text: text[offsets[at]..offsets[at + 1]], start: offsets[at] })
+  // Exactly the graphemes with no provider are reported, in order and once each.
+  claim every i in 1..result.uncovered.size {
+    result.uncovered[i - 1].start < result.uncovered[i].start
+  }
+
+  claim every missing in result.uncovered {
+    any i in 0..count {
+      missing.start == starts[i] and missing.text == grapheme_at(text, starts, i)
+    }
+  }
+
+  claim every run in result.runs {
+    every i in 0..count {
+      if run.includes(starts[i]) {
+        (run.provider is none) == any missing in result.uncovered { missing.start == starts[i] }
+      }
+    }
+  }
+
+  // No grapheme is reported if one of its preferred providers covers it.
+  claim every missing in result.uncovered {
+    catalog.is_first_choice(none, classify.class_of(missing.text), code_points(missing.text))
+  }
+
+  // The runs are those of `split`, so its rules for neutral clusters and brackets hold here too.
+  claim if fallback.split(
+    catalog,
+    graphemes.clusters_of(text, starts, graphemes.symbols_of(text)),
+  ) returns plain {
+    are_in_bytes(result.runs, plain.runs, text, starts)
+  }
+
+  offsets = graphemes.offsets_of(text)
+  symbols = graphemes.symbols_of(text)
+  split = fallback.split(catalog, graphemes.clusters_of(text, offsets, symbols))
+  runs = runs_in_bytes(split.runs, text, offsets)
+  uncovered = graphemes_at(split.uncovered, text, offsets)
+  prove every n, run in runs {
+    every i in 0..count {
+      run.includes(offsets[i]) == (split.runs[n].start <= i < split.runs[n].end)
+    }
+  }
+
+  prove every i in 0..count {
+    split.uncovered.has(i) == any missing in uncovered { missing.start == offsets[i] }
   }
 
   TextSplit { runs, uncovered }
 }
+
+fn runs_in_bytes(runs: [Run], text: Str, offsets: [Size]) -> List<TextRun> {
+  claim are_in_bytes(result, runs, text, offsets)
+
+  var found = List<TextRun>()
+  for run in runs {
+    start = offsets[run.start]
+    found.push(TextRun { text: text[start..offsets[run.end]], start, provider: run.provider })
+  }
+
+  found
+}
+
+fn graphemes_at(positions: [Size], text: Str, offsets: [Size]) -> List<Grapheme> {
+  claim result.size == positions.size
+  claim every i, at in positions {
+    result[i].start == offsets[at] and result[i].text == grapheme_at(text, offsets, at)
+  }
+
+  var found = List<Grapheme>()
+  for at in positions {
+    found.push(Grapheme { text: text[offsets[at]..offsets[at + 1]], start: offsets[at] })
+  }
+
+  found
+}
+
+// The claims are written in terms of these definitions.
+
+// Each run is the text at its offset, none is empty, and they leave no gap and don't overlap.
+spec fn spell_out(runs: [TextRun], text: Str) -> Bool {
+  if runs.size == 0 { return text.size == 0 }
+  runs[0].start == 0
+    and runs[runs.size - 1].end() == text.size
+    and (every run in runs {
+      run.start < run.end() <= text.size and run.text.bytes == text.bytes[run.start..run.end()]
+    })
+    and every i in 1..runs.size { runs[i].start == runs[i - 1].end() }
+}
+
+// The provider has all of the grapheme's code points. It's the first preferred one that does if the
+// grapheme is an emoji or has a script, unless it's a bracket.
+spec fn is_allowed(catalog: Catalog<TextClass>, grapheme: Str, choice: ProviderId?) -> Bool {
+  symbols = code_points(grapheme)
+  class = classify.class_of(grapheme)
+  first = symbols.first() else return false
+  if choice is some(provider) and (class == :script(:common) or classify.is_bracket(first)) {
+    catalog.includes_all(provider, symbols)
+  } else {
+    catalog.is_first_choice(choice, class, symbols)
+  }
+}
+
+spec fn are_in_bytes(found: [TextRun], runs: [Run], text: Str, offsets: [Size]) -> Bool {
+  found.size == runs.size and every i, run in runs {
+    found[i].provider == run.provider
+      and found[i].start == offsets[run.start]
+      and found[i].end() == offsets[run.end]
+      and found[i].text.bytes == text.bytes[offsets[run.start]..offsets[run.end]]
+  }
+}
+
+spec fn TextRun.end(self) -> Int { @start + @text.size }
+
+spec fn TextRun.includes(self, offset: Int) -> Bool { @start <= offset < @end() }
