@@ -86,8 +86,13 @@ const bracket_roles = roles_of(bracket_pairs)
 // The grapheme's first character that has a script decides, so a vowel sign that's shown on a space
 // or a dotted circle goes with its own script.
 pub fn class_of(grapheme: Str) -> TextClass {
+  claim (result is :emoji) == is_emoji(grapheme)
+  claim if result is :script(found) { found == first_script(grapheme.chars.remaining()) }
+
   if is_emoji(grapheme) { return :emoji }
   for c in grapheme.chars {
+    invariant first_script(_rest.chars.remaining()) == first_script(grapheme.chars.remaining())
+
     script = unicode.script(c)
     if script is not :common | :inherited { return :script(script) }
   }
@@ -134,6 +139,17 @@ fn roles_of(pairs: [(Symbol, Symbol)]) -> Map<Symbol, Role> {
   }
 
   roles
+}
+
+// The claims are written in terms of these definitions.
+
+spec fn first_script(chars: [Char]) -> Script {
+  first = chars.first() else return :common
+  if unicode.script(first) is :common | :inherited {
+    first_script(chars[1..])
+  } else {
+    unicode.script(first)
+  }
 }
 
 pub spec fn is_bracket(symbol: Symbol) -> Bool { bracket_roles.has(symbol) }

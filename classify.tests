@@ -77,11 +77,18 @@ test "every character by itself has the class and role that Unicode's tables imp
   }
 }
 
-test "each selector has its way with every character that can be an emoji" {
+test "a selector decides, for every character that can be an emoji" {
   for code in codes_having("Emoji") {
     c = Char.of(u32(code)) else panic("an emoji is a character")
     expect class_of("{c}\u{fe0f}") == :emoji
     expect class_of("{c}\u{fe0e}") == :script(:common)
+  }
+}
+
+test "a skin tone makes an emoji of every character that can have one" {
+  for code in codes_having("Emoji_Modifier_Base") {
+    c = Char.of(u32(code)) else panic("an emoji is a character")
+    for tone in "🏻🏼🏽🏾🏿".chars { expect class_of("{c}{tone}") == :emoji }
   }
 }
 
