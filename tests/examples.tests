@@ -137,6 +137,10 @@ test "brackets go with the text inside if the text around can't take them" {
   expect shown("(A)") == "U<(A)>"
 }
 
+test "only the first and the last strong cluster inside a pair make offers" {
+  expect shown("a[bAb]a") == "L<a>?<[>L<b>U<A>L<b>?<]>L<a>"
+}
+
 test "a pair leaves a neighbor that covers only one of its brackets" {
   expect shown("a/b%c") == "L<a>S</>L<b>S<%>L<c>"
 }

@@ -50,6 +50,12 @@ test "a letter is uncovered along with an accent that nobody has" {
     == [Grapheme { text: "e\u{302}", start: 3 }, Grapheme { text: "א", start: 6 }]
 }
 
+// At this length, searching from each one for its strong neighbors would run out of time.
+test "neutral clusters and brackets find a neighbor however far away it is" {
+  far = each(" ", "()", ")").repeat(200_000)
+  expect shown("{far}東{far}") == "cjk<{far}東{far}>"
+}
+
 // Pieces that combine into longer graphemes, or that pair, in many ways.
 const pieces: List<Text> = [
   "a",
