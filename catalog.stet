@@ -84,10 +84,6 @@ pub fn Catalog.new<Class: Key + Owned + Copy>(
   last_ids = ids_of(last_resort, ids)
   var lists = Map<Class, List<ProviderId>>()
   for class, names in preferences {
-    invariant every _, list in lists {
-      every id in list { id < providers.size }
-    }
-
     invariant every other: Class {
       lists.has(other) == (preferences.has(other) and not _rest.has(other))
     }
@@ -95,8 +91,6 @@ pub fn Catalog.new<Class: Key + Owned + Copy>(
     invariant every done, list in lists {
       are_named(providers, list, preferences[done] + last_resort)
     }
-
-    invariant every done, _ in lists { are_known(providers, preferences[done]) }
 
     lists[class] = ids_of(names, ids) + last_ids
   }

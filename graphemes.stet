@@ -17,10 +17,6 @@ pub fn offsets_of(text: Str) -> List<Size> {
   // `unicode.graphemes` would do too, but it can't be proved to reach the end of the text.
   var offsets: List<Size> = [0], at = 0
   while at < text.size {
-    invariant 0 <= at <= text.size and text.is_boundary(at)
-    invariant 0 < offsets.size <= at + 1 and offsets[offsets.size - 1] == at
-    invariant every offset in offsets { offset <= at and text.is_boundary(offset) }
-
     at += unicode.first_graphemes(text[at..], 1).size
     offsets.push(at)
   }
@@ -49,7 +45,6 @@ pub fn clusters_of(text: Str, offsets: [Size], symbols: [Symbol]) -> List<Cluste
     invariant clusters.size == i
     invariant 0 <= next_symbol <= symbols.size
       and symbols[next_symbol..] == code_points(text[offsets[i]..])
-    invariant every j, cluster in clusters { describes(cluster, grapheme_at(text, offsets, j)) }
 
     grapheme = text[offsets[i]..offsets[i + 1]]
     proof code_points_split(text[offsets[i]..], grapheme, text[offsets[i + 1]..])
@@ -94,7 +89,4 @@ proof fn code_points_split(whole: Str, front: Str, back: Str) {
   require whole.bytes == front.bytes + back.bytes
   claim code_points(whole) == code_points(front) + code_points(back)
   claim code_points(front).size == front.char_count()
-
-  utf8_chars_join(front, back)
-  utf8_chars_size(front)
 }

@@ -12,7 +12,6 @@ pub proof fn follows_from_candidates<Class: Key + Owned>(
   claim only_eligible_are_used(catalog, clusters, partners, given)
   claim none_is_wasted(catalog, clusters, partners, given)
 
-  prove strong_are_settled(catalog, clusters, given)
   prove every at in 0..clusters.size {
     every provider: ProviderId {
       if clusters[at].role is not :strong and given[at] == provider {
@@ -80,9 +79,7 @@ proof fn eligible_is_tried<Class: Key + Owned>(
     opener = min(at, other)
     closer = max(at, other)
     previous = candidates.just_before(given, opener)
-    if partners[at] is none {
-      prove candidates.for_neutral(catalog, clusters, at, previous) is not none
-    } else {
+    if partners[at] is not none {
       prove catalog.includes_all(provider, clusters[opener].symbols + clusters[closer].symbols)
       prove candidates.for_pair(catalog, clusters, opener, closer, previous) is not none
     }
