@@ -3,6 +3,7 @@
 ## Open questions
 - **May a cluster go to a provider that covers it, but isn't on its class's list?** SPEC.md says both "a preferred provider" and "whatever nobody covers". Here it may not, since a list may leave a provider out on purpose, such as a voice for the wrong language. The cluster is reported as uncovered. A caller who wants the other reading names every provider as a last resort.
 - **Which neighbor gets a neutral cluster that both cover?** SPEC.md doesn't say. Here it's the one before.
+- **Should all of the text inside a pair of brackets offer its providers?** SPEC.md only says "where it can". Here the offers in rule 7 are those in README.md's table, so just the first and the last strong cluster inside make one. A provider that's only used between those two doesn't get the brackets unless it's on their lists.
 
 ## Rules that must always hold
 1. Nothing is lost or repeated: the runs cover the input exactly, in order, and never split a cluster.
@@ -16,6 +17,8 @@
 ## Other rules
 - A cluster with no symbols is accepted, and every provider covers it.
 - A provider with no ranges, an empty list and a name that's repeated within a list are all accepted.
+- In text, a grapheme is a bracket if its first code point is one, even if it has a script, as Tibetan's brackets do.
+- In text, brackets pair by their exact code points, so U+2329 doesn't pair with U+3009, though it normalizes to U+3008.
 - In text, quotation marks are neutral and aren't paired, since which one opens depends on the language.
 - In text, private-use and unassigned characters are strong, and their class is `:script(:unknown)`.
 - In text, a character is an emoji if Unicode shows it as one by default, or if U+FE0F or a skin tone asks for that. U+FE0E makes it text.

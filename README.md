@@ -93,16 +93,40 @@ A class's *list* is its preferences, followed by `last_resort`. Each cluster goe
 The time is linear in the input, times the number of providers that are tried. In bench/main.stet, a million characters of mixed text take about 0.1 s and under 100 MB. They take about 6 s if each has to try 200 fonts of 1,000 ranges.
 
 ## What's proved
-These hold whenever `Catalog.new` and `split` return.
-- A catalog has exactly the coverage and the lists that it was given.
+`Catalog.new`, `split` and `split_text` always end and never panic, unless memory runs out.
+
+**`Catalog.new`**
+- It fails exactly when two providers share a name, a list has an unknown name or a range runs backward.
+- A catalog has exactly the providers, the coverage and the lists that it was given.
+
+**`split`**
 - The runs cover the clusters exactly and in order, none is empty, and none splits a cluster.
 - Adjacent runs never have the same provider.
 - A strong cluster goes to the first provider on its list that covers all of it.
+- A neutral cluster or a pair of brackets goes to the first of its candidates in the table above that covers all of it.
 - No provider is given a symbol that it lacks.
 - `uncovered` lists exactly the clusters with no provider, in order, and nobody on their lists covers them.
 - A `:neutral` cluster stays in the run before it, if that run's provider covers it and attracts neutrals.
-- Two brackets that were found to be a pair have one provider, if any on their lists covers both. Finding the pairs is only tested.
+- A neutral cluster or a bracket only goes to a provider on its list or its partner's, or to a neighbor in the table that attracts neutrals.
+- The pairs of brackets are exactly those described above, and they never cross.
+- A pair has one provider if any on its lists, or any neighbor in the table that attracts neutrals, covers both brackets.
 
-The proofs are checked for the class types that the package itself uses.
+**`split_text`**
+- The runs spell out the text exactly, with the right byte offsets. None is empty or splits a grapheme, and adjacent ones never have the same provider.
+- No provider is given a code point that it lacks.
+- A grapheme that has a script or is an emoji goes to the first provider on its list that covers all of it, unless it starts with a bracket. If it isn't an emoji, its class is the script of its first character that has one.
+- `uncovered` lists exactly the graphemes with no provider, in order, and nobody on their lists covers them.
+- The runs are those that `split` gives for the graphemes, so its rules for neutral clusters and brackets hold too.
 
-The order of the other candidates for neutral clusters and brackets is only tested, against a slow model on 20,000 random inputs. So is that valid input is never refused and never panics. The errors and all that `split_text` adds (graphemes, classes, its table of brackets and byte offsets) are tested by examples and generated text. That a provider's id belongs to the catalog is checked at run time, as an index is.
+**Where the proofs stop**
+- The `unicode` package says where a grapheme ends and what a character's script is. The proofs take its word for those.
+- `split` is proved with `TextClass` as its class type. It runs the same code for yours, and is tested with two others.
+
+## What's only tested or checked
+- Which characters are brackets, and which pair with which. All 64 pairs are compared with Unicode's, and every other character is tested not to be a bracket.
+- Which graphemes are emoji. Every character is tested alone, and every emoji with each selector and each skin tone that it can have.
+- Which error `Catalog.new` gives, and the name in it.
+- Speed. Tests on long input would time out on a quadratic search for brackets or neighbors. The benchmark is run by hand.
+- An id that you pass to `name`, `covers` or `attracts_neutrals` is checked at run time when it's used, as an index is.
+
+`split` and `split_text` are also compared with a slow model, on 20,000 and 10,000 random inputs.
