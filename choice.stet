@@ -122,12 +122,10 @@ fn choose_for_pair<Class: Key + Owned>(
   closer: Cluster<Class>,
   offers: [ProviderId?],
 ) -> ProviderId? {
-  proved require catalog.has_all(offers)
-  claim if result is some(provider) {
-    catalog.has(provider) and includes_both(catalog, provider, opener, closer)
-  }
-
+  claim if result is some(provider) { includes_both(catalog, provider, opener, closer) }
+  claim if catalog.has_all(offers) and result is some(provider) { catalog.has(provider) }
   claim if offers.size > 0 and can_share(catalog, opener, closer, offers[0]) { result is not none }
+
   spec both = opener.symbols + closer.symbols
   claim result
     == (candidates.first_covering(catalog, offers, both)

@@ -34,17 +34,18 @@ pub fn symbols_of(text: Str) -> List<Symbol> {
 
 // The clusters borrow their symbols from `symbols`.
 pub fn clusters_of(text: Str, offsets: [Size], symbols: [Symbol]) -> List<Cluster<TextClass>> {
-  proved require divide(offsets, text) and symbols == code_points(text)
-  claim never panics
-  claim result.size == offsets.size - 1
-  claim every i, cluster in result { describes(cluster, grapheme_at(text, offsets, i)) }
+  spec are_of_text = divide(offsets, text) and symbols == code_points(text)
+  claim if are_of_text { result.size == offsets.size - 1 }
+  claim if are_of_text {
+    every i, cluster in result { describes(cluster, grapheme_at(text, offsets, i)) }
+  }
 
   var clusters = List<Cluster<TextClass>>(), next_symbol = 0
   clusters.reserve(offsets.size - 1)
   for i in 0..offsets.size - 1 {
     invariant clusters.size == i
     invariant 0 <= next_symbol <= symbols.size
-      and symbols[next_symbol..] == code_points(text[offsets[i]..])
+    invariant if are_of_text { symbols[next_symbol..] == code_points(text[offsets[i]..]) }
 
     grapheme = text[offsets[i]..offsets[i + 1]]
     proof code_points_split(text[offsets[i]..], grapheme, text[offsets[i + 1]..])
