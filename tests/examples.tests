@@ -131,6 +131,14 @@ test "nested pairs each keep their own provider" {
   expect shown("a(A(b)B)c") == "L<a(>U<A(>L<b>U<)B>L<)c>"
 }
 
+test "what the text in a pair doesn't cover stays with the brackets around it" {
+  expect shown("A(b;)b") == "U<A(>L<b>U<;)>L<b>"
+  expect shown("A(b]])b") == "U<A(>L<b>U<]])>L<b>"
+  expect shown("A(b)(b;b)") == "U<A(>L<b>U<)(>L<b>U<;>L<b>U<)>"
+  expect shown("A(b[b])b") == "U<A(>L<b>U<[>L<b>U<])>L<b>"
+  expect shown("A(b)b;b") == "U<A(>L<b>U<)>L<b>S<;>L<b>"
+}
+
 test "brackets go with the text inside if the text around can't take them" {
   expect shown("a[A]a") == "L<a>U<[A]>L<a>"
   expect shown("a[bA]a") == "L<a>U<[>L<b>U<A]>L<a>"
