@@ -109,6 +109,11 @@ pub spec fn are_pairs<Class>(clusters: [Cluster<Class>], found: [Size?]) -> Bool
   }
 }
 
+// The opening bracket of the innermost pair that a cluster is inside.
+pub spec fn opener_around(found: [Size?], at: Int) -> Size? {
+  found[..at].find_last_where(partner => partner is some(closer) and closer > at)
+}
+
 spec fn do_match(first: Role, second: Role) -> Bool {
   first is :open(opened) and second is :close(closed) and opened == closed
 }

@@ -23,6 +23,7 @@ pub fn choose<Class: Key + Owned>(
   claim candidates.are_followed(catalog, clusters, pairs, result)
   claim eligibility.only_eligible_are_used(catalog, clusters, pairs, result)
   claim eligibility.none_is_wasted(catalog, clusters, pairs, result)
+  claim eligibility.neighbors_come_first(catalog, clusters, pairs, result)
 
   var chosen = clusters.map(cluster => choose_if_strong(catalog, cluster))
   anchors = chosen.map(choice => offer_of(catalog, choice))

@@ -20,8 +20,8 @@ pub spec fn only_eligible_are_used<Class: Key + Owned>(
   opaque
   every at, cluster in clusters {
     if cluster.role is not :strong and given[at] is some(provider) {
-      is_eligible(catalog, clusters, given, at, partners[at] else at, provider)
-        or is_eligible(catalog, clusters, given, at, at, provider)
+      is_eligible(catalog, clusters, partners, given, at, partners[at] else at, provider)
+        or is_eligible(catalog, clusters, partners, given, at, at, provider)
     }
   }
 }
@@ -38,8 +38,31 @@ pub spec fn none_is_wasted<Class: Key + Owned>(
   every at, cluster in clusters {
     every provider: ProviderId {
       other = partners[at] else at
-      if cluster.role is not :strong and can_take(catalog, clusters, given, at, other, provider) {
+      if cluster.role is not :strong
+          and can_take(catalog, clusters, partners, given, at, other, provider) {
         given[at] is not none and given[other] == given[at]
+      }
+    }
+  }
+}
+
+// If a neighbor that attracts neutrals covers a neutral cluster or a pair, then a neighbor gets it.
+// So no list brings in another provider for it.
+pub spec fn neighbors_come_first<Class: Key + Owned>(
+  catalog: Catalog<Class>,
+  clusters: [Cluster<Class>],
+  partners: [Size?],
+  given: [ProviderId?],
+) -> Bool {
+  opaque
+  every at, cluster in clusters {
+    every provider: ProviderId {
+      other = partners[at] else at
+      if cluster.role is not :strong
+          and can_take(catalog, clusters, partners, given, at, other, provider)
+          and is_neighbor(catalog, clusters, partners, given, at, other, provider) {
+        given[at] is some(taker)
+          and is_neighbor(catalog, clusters, partners, given, at, other, taker)
       }
     }
   }
@@ -48,12 +71,13 @@ pub spec fn none_is_wasted<Class: Key + Owned>(
 spec fn can_take<Class: Key + Owned>(
   catalog: Catalog<Class>,
   clusters: [Cluster<Class>],
+  partners: [Size?],
   given: [ProviderId?],
   at: Int,
   other: Int,
   provider: ProviderId,
 ) -> Bool {
-  is_eligible(catalog, clusters, given, at, other, provider)
+  is_eligible(catalog, clusters, partners, given, at, other, provider)
     and catalog.includes_all(provider, clusters[at].symbols)
     and catalog.includes_all(provider, clusters[other].symbols)
 }
@@ -62,19 +86,34 @@ spec fn can_take<Class: Key + Owned>(
 spec fn is_eligible<Class: Key + Owned>(
   catalog: Catalog<Class>,
   clusters: [Cluster<Class>],
+  partners: [Size?],
+  given: [ProviderId?],
+  at: Int,
+  other: Int,
+  provider: ProviderId,
+) -> Bool {
+  catalog.preferred(clusters[at].class).has(provider)
+    or catalog.preferred(clusters[other].class).has(provider)
+    or is_neighbor(catalog, clusters, partners, given, at, other, provider)
+}
+
+// Only a provider that attracts neutrals counts as a neighbor.
+spec fn is_neighbor<Class: Key + Owned>(
+  catalog: Catalog<Class>,
+  clusters: [Cluster<Class>],
+  partners: [Size?],
   given: [ProviderId?],
   at: Int,
   other: Int,
   provider: ProviderId,
 ) -> Bool {
   start = min(at, other)
-  is_neighbor = (start > 0 and given[start - 1] == provider)
+  is_near = (start > 0 and given[start - 1] == provider)
     or is_strong_neighbor(catalog, clusters, given, at, provider)
     or is_strong_neighbor(catalog, clusters, given, other, provider)
+    or (brackets.opener_around(partners, start) is some(opener) and given[opener] == provider)
 
-  catalog.preferred(clusters[at].class).has(provider)
-    or catalog.preferred(clusters[other].class).has(provider)
-    or (is_neighbor and attracts(catalog, provider))
+  is_near and attracts(catalog, provider)
 }
 
 // The provider has a strong cluster, and no strong one between that and `at` attracts neutrals.

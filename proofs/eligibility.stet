@@ -1,6 +1,6 @@
 part of eligibility
 
-// Following the table of candidates keeps both rules.
+// Following the table of candidates keeps all three rules.
 pub proof fn follows_from_candidates<Class: Key + Owned>(
   catalog: Catalog<Class>,
   clusters: [Cluster<Class>],
@@ -11,12 +11,13 @@ pub proof fn follows_from_candidates<Class: Key + Owned>(
   require candidates.are_followed(catalog, clusters, partners, given)
   claim only_eligible_are_used(catalog, clusters, partners, given)
   claim none_is_wasted(catalog, clusters, partners, given)
+  claim neighbors_come_first(catalog, clusters, partners, given)
 
   prove every at in 0..clusters.size {
     every provider: ProviderId {
       if clusters[at].role is not :strong and given[at] == provider {
-        is_eligible(catalog, clusters, given, at, partners[at] else at, provider)
-          or is_eligible(catalog, clusters, given, at, at, provider)
+        is_eligible(catalog, clusters, partners, given, at, partners[at] else at, provider)
+          or is_eligible(catalog, clusters, partners, given, at, at, provider)
       }
     }
   } by {
@@ -27,7 +28,7 @@ pub proof fn follows_from_candidates<Class: Key + Owned>(
     every provider: ProviderId {
       other = partners[at] else at
       if clusters[at].role is not :strong
-          and can_take(catalog, clusters, given, at, other, provider) {
+          and can_take(catalog, clusters, partners, given, at, other, provider) {
         given[at] is not none and given[other] == given[at]
       }
     }
@@ -48,8 +49,8 @@ proof fn choice_is_eligible<Class: Key + Owned>(
   require candidates.are_followed(catalog, clusters, partners, given)
   require strong_are_settled(catalog, clusters, given), 0 <= at < clusters.size
   require clusters[at].role is not :strong, given[at] == provider
-  claim is_eligible(catalog, clusters, given, at, partners[at] else at, provider)
-    or is_eligible(catalog, clusters, given, at, at, provider)
+  claim is_eligible(catalog, clusters, partners, given, at, partners[at] else at, provider)
+    or is_eligible(catalog, clusters, partners, given, at, at, provider)
 
   strong_neighbors_are_nearest(catalog, clusters, given, at, provider)
   strong_neighbors_are_nearest(catalog, clusters, given, partners[at] else at, provider)
@@ -69,11 +70,12 @@ proof fn eligible_is_tried<Class: Key + Owned>(
 
   spec other = partners[at] else at
   claim if clusters[at].role is not :strong
-      and can_take(catalog, clusters, given, at, other, provider) {
+      and can_take(catalog, clusters, partners, given, at, other, provider) {
     given[at] is not none and given[other] == given[at]
   }
 
-  if clusters[at].role is not :strong and can_take(catalog, clusters, given, at, other, provider) {
+  if clusters[at].role is not :strong
+      and can_take(catalog, clusters, partners, given, at, other, provider) {
     strong_neighbors_are_nearest(catalog, clusters, given, at, provider)
     strong_neighbors_are_nearest(catalog, clusters, given, other, provider)
     opener = min(at, other)
