@@ -31,14 +31,7 @@ pub fn partners<Class>(clusters: [Cluster<Class>]) -> List<Size?> {
     }
   }
 
-  // Pairs never cross.
-  claim every opener, partner in result {
-    if partner is some(closer) {
-      every at in opener + 1..closer {
-        if result[at] is some(other) { opener < other < closer }
-      }
-    }
-  }
+  claim are_nested(result)
 
   var found = List<Size?>.filled(clusters.size, none)
   var unclosed = Unclosed {}
@@ -65,6 +58,34 @@ pub fn partners<Class>(clusters: [Cluster<Class>]) -> List<Size?> {
   }
 
   found
+}
+
+// Returns the opening bracket of the innermost pair around each cluster. A pair isn't around its
+// own brackets.
+pub fn openers_around(found: [Size?]) -> List<Size?> {
+  claim result.size == found.size
+  claim if are_nested(found) {
+    every at, opener in result { opener == opener_around(found, at) }
+  }
+
+  var around = List<Size?>(), innermost: Size? = none
+  around.reserve(found.size)
+  for at, partner in found {
+    invariant around.size == at
+    invariant if are_nested(found) {
+      every i, opener in around { opener == opener_around(found, i) }
+    }
+
+    invariant if are_nested(found) {
+      innermost == found[..at].find_last_where(other => other is some(closer) and closer >= at)
+    }
+
+    if partner is some(opener) and opener < at { innermost = around[opener] }
+    around.push(innermost)
+    if partner is some(closer) and closer > at { innermost = at }
+  }
+
+  around
 }
 
 fn Unclosed.open(edit self, opener: Opener) {
@@ -105,6 +126,17 @@ pub spec fn are_pairs<Class>(clusters: [Cluster<Class>], found: [Size?]) -> Bool
       other < found.size
         and found[other] == at
         and do_match(clusters[min(at, other)].role, clusters[max(at, other)].role)
+    }
+  }
+}
+
+// Partners point to each other, and pairs never cross.
+spec fn are_nested(found: [Size?]) -> Bool {
+  every at, partner in found {
+    if partner is some(other) {
+      other < found.size and other != at and found[other] == at and every inner in at + 1..other {
+        if found[inner] is some(end) { at < end < other }
+      }
     }
   }
 }

@@ -1,6 +1,7 @@
 // README.md's table of candidates, as definitions for the claims. None of this is built, and it
 // shares nothing with the code that chooses.
 
+import ./brackets
 import ./catalog { Catalog, ProviderId }
 import ./cluster { Cluster }
 import ./coverage { Symbol }
@@ -24,10 +25,17 @@ pub spec fn are_followed<Class: Key + Owned>(
             min(at, other),
             max(at, other),
             just_before(chosen, min(at, other)),
+            just_outside(partners, chosen, min(at, other)),
           ) is some(provider) {
             some(provider)
           } else {
-            for_neutral(catalog, clusters, at, just_before(chosen, at))
+            for_neutral(
+              catalog,
+              clusters,
+              at,
+              just_before(chosen, at),
+              just_outside(partners, chosen, at),
+            )
           }
   }
 }
@@ -37,10 +45,16 @@ pub spec fn for_neutral<Class: Key + Owned>(
   clusters: [Cluster<Class>],
   at: Int,
   previous: ProviderId?,
+  outer: ProviderId?,
 ) -> ProviderId? {
   strong = strong_offers(catalog, clusters)
   symbols = clusters[at].symbols
-  offers = [if_attracting(catalog, previous), first_from(strong, at), last_up_to(strong, at)]
+  offers = [
+    if_attracting(catalog, previous),
+    first_from(strong, at),
+    last_up_to(strong, at),
+    if_attracting(catalog, outer),
+  ]
   first_covering(catalog, offers, symbols) else first_listed(catalog, clusters[at].class, symbols)
 }
 
@@ -50,6 +64,7 @@ pub spec fn for_pair<Class: Key + Owned>(
   opener: Int,
   closer: Int,
   previous: ProviderId?,
+  outer: ProviderId?,
 ) -> ProviderId? {
   strong = strong_offers(catalog, clusters)
   symbols = clusters[opener].symbols + clusters[closer].symbols
@@ -59,6 +74,7 @@ pub spec fn for_pair<Class: Key + Owned>(
     first_from(strong, closer),
     first_from(strong, opener),
     last_up_to(strong, closer),
+    if_attracting(catalog, outer),
   ]
   first_covering(catalog, offers, symbols)
     else first_listed(catalog, clusters[opener].class, symbols)
@@ -87,6 +103,10 @@ pub spec fn first_listed<Class: Key + Owned>(
 
 pub spec fn just_before(chosen: [ProviderId?], at: Int) -> ProviderId? {
   if at > 0 { chosen[at - 1] } else { none }
+}
+
+pub spec fn just_outside(partners: [Size?], chosen: [ProviderId?], at: Int) -> ProviderId? {
+  chosen[try brackets.opener_around(partners, at)]
 }
 
 pub spec fn if_attracting<Class: Key + Owned>(

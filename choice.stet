@@ -1,7 +1,7 @@
 // Chooses each cluster's provider.
 
 import ./brackets
-import ./candidates { first_listed, just_before }
+import ./candidates { first_listed, just_before, just_outside }
 import ./catalog { Catalog, ProviderId }
 import ./cluster { Cluster }
 import ./eligibility
@@ -31,6 +31,7 @@ pub fn choose<Class: Key + Owned>(
   nearest = Neighbors.of(anchors)
   prove catalog.has_all(nearest.before) and catalog.has_all(nearest.after)
   partners = brackets.partners(clusters)
+  around = brackets.openers_around(partners)
   for at, cluster in clusters {
     invariant chosen.size == clusters.size and catalog.has_all(chosen)
     invariant every i in 0..clusters.size {
@@ -52,6 +53,7 @@ pub fn choose<Class: Key + Owned>(
     // A closing bracket may have been given a provider along with its partner.
     if cluster.role is :strong or chosen[at] is not none { continue }
     previous = if at > 0 { offer_of(catalog, chosen[at - 1]) } else { none }
+    outer = if around[at] is some(opener) { offer_of(catalog, chosen[opener]) } else { none }
 
     if partners[at] is some(closer) and closer > at {
       // Brackets belong to the text around them, so that comes before the text inside.
@@ -61,6 +63,7 @@ pub fn choose<Class: Key + Owned>(
         nearest.after[closer],
         nearest.after[at],
         nearest.before[closer],
+        outer,
       ]
       if choose_for_pair(catalog, cluster, clusters[closer], offers) is some(provider) {
         chosen[at] = provider
@@ -71,7 +74,7 @@ pub fn choose<Class: Key + Owned>(
 
     // Joining the text that follows may save a run, and going back to earlier text never does.
     chosen[at] =
-      choose_for_neutral(catalog, cluster, [previous, nearest.after[at], nearest.before[at]])
+      choose_for_neutral(catalog, cluster, [previous, nearest.after[at], nearest.before[at], outer])
   }
 
   proof eligibility.follows_from_candidates(catalog, clusters, partners, chosen)
@@ -260,12 +263,19 @@ spec fn settled<Class: Key + Owned>(
         min(at, other),
         max(at, other),
         just_before(chosen, min(at, other)),
+        just_outside(partners, chosen, min(at, other)),
       ) is some(provider) {
     return provider
   }
 
   if at < end {
-    candidates.for_neutral(catalog, clusters, at, just_before(chosen, at))
+    candidates.for_neutral(
+      catalog,
+      clusters,
+      at,
+      just_before(chosen, at),
+      just_outside(partners, chosen, at),
+    )
   } else {
     none
   }

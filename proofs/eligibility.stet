@@ -35,6 +35,20 @@ pub proof fn follows_from_candidates<Class: Key + Owned>(
   } by {
     eligible_is_tried(catalog, clusters, partners, given, at, provider)
   }
+
+  prove every at in 0..clusters.size {
+    every provider: ProviderId {
+      other = partners[at] else at
+      if clusters[at].role is not :strong
+          and can_take(catalog, clusters, partners, given, at, other, provider)
+          and is_neighbor(catalog, clusters, partners, given, at, other, provider) {
+        given[at] is some(taker)
+          and is_neighbor(catalog, clusters, partners, given, at, other, taker)
+      }
+    }
+  } by {
+    neighbor_is_first(catalog, clusters, partners, given, at, provider)
+  }
 }
 
 proof fn choice_is_eligible<Class: Key + Owned>(
@@ -81,10 +95,42 @@ proof fn eligible_is_tried<Class: Key + Owned>(
     opener = min(at, other)
     closer = max(at, other)
     previous = candidates.just_before(given, opener)
+    outer = candidates.just_outside(partners, given, opener)
     if partners[at] is not none {
       prove catalog.includes_all(provider, clusters[opener].symbols + clusters[closer].symbols)
-      prove candidates.for_pair(catalog, clusters, opener, closer, previous) is not none
+      prove candidates.for_pair(catalog, clusters, opener, closer, previous, outer) is not none
     }
+  }
+}
+
+proof fn neighbor_is_first<Class: Key + Owned>(
+  catalog: Catalog<Class>,
+  clusters: [Cluster<Class>],
+  partners: [Size?],
+  given: [ProviderId?],
+  at: Int,
+  provider: ProviderId,
+) {
+  require given.size == clusters.size, brackets.are_pairs(clusters, partners)
+  require candidates.are_followed(catalog, clusters, partners, given)
+  require strong_are_settled(catalog, clusters, given), 0 <= at < clusters.size
+
+  spec other = partners[at] else at
+  spec is_offered = clusters[at].role is not :strong
+    and can_take(catalog, clusters, partners, given, at, other, provider)
+    and is_neighbor(catalog, clusters, partners, given, at, other, provider)
+  claim if is_offered {
+    given[at] is some(taker) and is_neighbor(catalog, clusters, partners, given, at, other, taker)
+  }
+
+  eligible_is_tried(catalog, clusters, partners, given, at, provider)
+  if is_offered and given[at] is some(taker) {
+    strong_neighbors_are_nearest(catalog, clusters, given, at, provider)
+    strong_neighbors_are_nearest(catalog, clusters, given, other, provider)
+    strong_neighbors_are_nearest(catalog, clusters, given, at, taker)
+    strong_neighbors_are_nearest(catalog, clusters, given, other, taker)
+    both = clusters[min(at, other)].symbols + clusters[max(at, other)].symbols
+    prove catalog.includes_all(provider, both)
   }
 }
 

@@ -47,17 +47,18 @@ pub fn World.expected(self) -> Split {
       continue
     }
 
+    outer = if @opener_around(at) is some(opener) { @if_attracting(chosen[opener]) } else { none }
     if @closer_of(at) is some(closer) {
       around = known([previous, @strong_before(at), @strong_after(closer)])
       inside = known([@strong_after(at), @strong_before(closer)])
-      candidates = around + inside + @preferred(at) + @preferred(closer)
+      candidates = around + inside + known([outer]) + @preferred(at) + @preferred(closer)
       if @first_covering(candidates, [at, closer]) is some(id) {
         promised[at] = id
         promised[closer] = id
       }
     }
 
-    neighbors = known([previous, @strong_after(at), @strong_before(at)])
+    neighbors = known([previous, @strong_after(at), @strong_before(at), outer])
     chosen.push(promised.get(at) else @first_covering(neighbors + @preferred(at), [at]))
   }
 
@@ -125,6 +126,14 @@ fn World.closer_of(self, opener: Int) -> Int? {
       for at in start..=end { is_used[at] = true }
       break
     }
+  }
+
+  none
+}
+
+fn World.opener_around(self, at: Int) -> Int? {
+  for opener in reverse 0..at {
+    if @closer_of(opener) is some(closer) and closer > at { return opener }
   }
 
   none
