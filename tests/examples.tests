@@ -145,8 +145,10 @@ test "brackets go with the text inside if the text around can't take them" {
   expect shown("(A)") == "U<(A)>"
 }
 
-test "only the first and the last strong cluster inside a pair make offers" {
-  expect shown("a[bAb]a") == "L<a>?<[>L<b>U<A>L<b>?<]>L<a>"
+test "any text inside a pair can keep it together" {
+  expect shown("a[b[Ab]]a") == "L<a>U<[>L<b>U<[A>L<b>U<]]>L<a>"
+  expect shown("a[bAb]a") == "L<a>U<[>L<b>U<A>L<b>U<]>L<a>"
+  expect shown("Aa[b]aA") == "U<A>L<a>?<[>L<b>?<]>L<a>U<A>"
 }
 
 test "a pair leaves a neighbor that covers only one of its brackets" {
