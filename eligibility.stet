@@ -9,8 +9,8 @@ import ./neighbors { first_from, last_up_to }
 
 part proofs/eligibility
 
-// No neutral cluster or bracket has a provider that's neither preferred nor an attracting neighbor.
-// A bracket is judged alone too, since it's treated as neutral if its pair has to be split.
+// No neutral cluster or bracket has a provider that isn't eligible for it. A bracket is judged
+// alone too, since it's treated as neutral if its pair has to be split.
 pub spec fn only_eligible_are_used<Class: Key + Owned>(
   catalog: Catalog<Class>,
   clusters: [Cluster<Class>],
@@ -95,6 +95,21 @@ spec fn is_eligible<Class: Key + Owned>(
   catalog.preferred(clusters[at].class).has(provider)
     or catalog.preferred(clusters[other].class).has(provider)
     or is_neighbor(catalog, clusters, partners, given, at, other, provider)
+    or (attracts(catalog, provider) and is_between(clusters, given, at, other, provider))
+}
+
+// The provider has a strong cluster between the two positions.
+spec fn is_between<Class>(
+  clusters: [Cluster<Class>],
+  given: [ProviderId?],
+  at: Int,
+  other: Int,
+  provider: ProviderId,
+) -> Bool {
+  opaque
+  any source in min(at, other)..max(at, other) {
+    clusters[source].role is :strong and given[source] == provider
+  }
 }
 
 // Only a provider that attracts neutrals counts as a neighbor.

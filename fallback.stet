@@ -82,8 +82,8 @@ pub fn split<Class: Key + Owned>(catalog: Catalog<Class>, clusters: [Cluster<Cla
   claim given.size == clusters.size and runs.agree(result.runs, given)
   claim candidates.are_followed(catalog, clusters, partners, given)
 
-  // Neutral clusters and brackets only go to preferred providers and to neighbors that attract
-  // them, and neighbors come first. A pair stays together if any of those covers both brackets.
+  // Neutral clusters and brackets only go to preferred providers, and to neighbors and text inside
+  // the pair that attract them. A pair stays together if any of those covers both brackets.
   claim if brackets.partners(clusters) returns pairs {
     eligibility.only_eligible_are_used(catalog, clusters, pairs, given)
       and eligibility.none_is_wasted(catalog, clusters, pairs, given)
