@@ -3,7 +3,6 @@
 ## Open questions
 - **May a cluster go to a provider that covers it, but isn't on its class's list?** SPEC.md says both "a preferred provider" and "whatever nobody covers". Here it may not, since a list may leave a provider out on purpose, such as a voice for the wrong language. The cluster is reported as uncovered. A caller who wants the other reading names every provider as a last resort.
 - **Which neighbor gets a neutral cluster that both cover?** SPEC.md doesn't say. Here it's the one before.
-- **Should all of the text inside a pair of brackets offer its providers?** SPEC.md only says "where it can". Here the offers in rule 7 are those in README.md's table, so just the first and the last strong cluster inside make one. A provider that's only used between those two doesn't get the brackets unless it's on their lists.
 
 ## Rules that must always hold
 1. Nothing is lost or repeated: the runs cover the input exactly, in order, and never split a cluster.

@@ -85,13 +85,13 @@ A class's *list* is its preferences, followed by `last_resort`. Each cluster goe
 |-|-|
 | `:strong`, the default | Its list. |
 | `:neutral` | The provider of the cluster just before it, of the next strong cluster, of the last strong cluster, and of the pair around it. Then its list. |
-| `:open(kind)` and `:close(kind)`, as a pair | The provider of the cluster just before the pair, of the last strong cluster before it, and of the next one after it. Then that of the first and the last strong cluster inside, and of the pair around this one. Then the opening bracket's list, and the closing one's. A candidate has to cover both. |
+| `:open(kind)` and `:close(kind)`, as a pair | The provider of the cluster just before the pair, of the last strong cluster before it, and of the next one after it. Then that of the first and the last strong cluster inside, and of the pair around this one. Then the opening bracket's list, and the closing one's. Then the providers of the other strong clusters inside, in order. A candidate has to cover both. |
 
 - The search for a strong neighbor passes over clusters that are uncovered. A provider with `attracts_neutrals: false` is passed over too, and only gets a neutral cluster through a list.
 - The pair around a cluster is the innermost one, and its provider is that of its opening bracket.
 - A closing bracket pairs with the latest open one of its kind, and any that were opened since then stay unpaired. A bracket is treated as neutral if it has no partner, or if no candidate covers both.
 
-The time is linear in the input, times the number of providers that are tried. In bench/main.stet, a million characters of mixed text take about 0.1 s and under 100 MB. They take about 6 s if each has to try 200 fonts of 1,000 ranges.
+The time is linear in the input, times the number of providers that are tried. In bench/main.stet, a million characters of mixed text take about 0.1 s and 100 MB. They take about 6 s if each has to try 200 fonts of 1,000 ranges.
 
 ## What's proved
 `Catalog.new`, `split` and `split_text` always end and never panic, unless memory runs out.
@@ -108,10 +108,10 @@ The time is linear in the input, times the number of providers that are tried. I
 - No provider is given a symbol that it lacks.
 - `uncovered` lists exactly the clusters with no provider, in order, and nobody on their lists covers them.
 - A `:neutral` cluster stays in the run before it, if that run's provider covers it and attracts neutrals.
-- A neutral cluster or a bracket only goes to a provider on its list or its partner's, or to a neighbor in the table that attracts neutrals.
+- A neutral cluster or a bracket only goes to a provider on its list or its partner's, or to a neighbor in the table or text inside its pair that attracts neutrals.
 - If such a neighbor covers a neutral cluster or a pair, then a neighbor gets it.
 - The pairs of brackets are exactly those described above, and they never cross.
-- A pair has one provider if any on its lists, or any neighbor in the table that attracts neutrals, covers both brackets.
+- A pair has one provider if any on its lists, or any neighbor in the table or strong cluster inside that attracts neutrals, covers both brackets.
 
 **`split_text`**
 - The runs spell out the text exactly, with the right byte offsets. None is empty or splits a grapheme, and adjacent ones never have the same provider.

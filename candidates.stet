@@ -79,6 +79,7 @@ pub spec fn for_pair<Class: Key + Owned>(
   first_covering(catalog, offers, symbols)
     else first_listed(catalog, clusters[opener].class, symbols)
     else first_listed(catalog, clusters[closer].class, symbols)
+    else first_covering(catalog, strong[opener..closer], symbols)
 }
 
 // The provider of each strong cluster, if that attracts neutrals, and none for all the others.

@@ -6,6 +6,7 @@ import ./catalog { Catalog, ProviderId }
 import ./cluster { Cluster }
 import ./eligibility
 import ./neighbors { Neighbors }
+import ./places
 
 // Returns each cluster's provider, or none for one that nobody covers.
 pub fn choose<Class: Key + Owned>(
@@ -30,6 +31,7 @@ pub fn choose<Class: Key + Owned>(
   prove anchors == candidates.strong_offers(catalog, clusters)
   nearest = Neighbors.of(anchors)
   prove catalog.has_all(nearest.before) and catalog.has_all(nearest.after)
+  used_at = places.by_provider(anchors)
   partners = brackets.partners(clusters)
   around = brackets.openers_around(partners)
   for at, cluster in clusters {
@@ -65,7 +67,9 @@ pub fn choose<Class: Key + Owned>(
         nearest.before[closer],
         outer,
       ]
-      if choose_for_pair(catalog, cluster, clusters[closer], offers) is some(provider) {
+      for_both = choose_for_pair(catalog, cluster, clusters[closer], offers)
+        else choose_from_inside(catalog, clusters, anchors, used_at, at, closer)
+      if for_both is some(provider) {
         chosen[at] = provider
         chosen[closer] = provider
         continue
@@ -151,6 +155,46 @@ fn choose_for_pair<Class: Key + Owned>(
   }
 
   none
+}
+
+// Returns the provider of the first strong cluster inside a pair that covers both brackets.
+fn choose_from_inside<Class: Key + Owned>(
+  catalog: Catalog<Class>,
+  clusters: [Cluster<Class>],
+  anchors: [ProviderId?],
+  used_at: Map<ProviderId, List<Size>>,
+  opener: Size,
+  closer: Size,
+) -> ProviderId? {
+  require opener < closer < clusters.size, anchors.size == clusters.size
+
+  spec both = clusters[opener].symbols + clusters[closer].symbols
+  spec are_listed = places.are_listed(used_at, anchors, anchors.size)
+  claim if are_listed {
+    result == candidates.first_covering(catalog, anchors[opener..closer], both)
+  }
+
+  var first = closer
+  for provider, positions in used_at {
+    invariant first <= closer
+    invariant if are_listed and first < closer {
+      first >= opener and anchors[first] is some(best) and catalog.includes_all(best, both)
+    }
+
+    invariant if are_listed {
+      every i in opener..first {
+        if anchors[i] is some(other) { _rest.has(other) or not catalog.includes_all(other, both) }
+      }
+    }
+
+    if places.next_from(positions, opener) is some(at)
+        and at < first
+        and covers_both(catalog, provider, clusters[opener], clusters[closer]) {
+      first = at
+    }
+  }
+
+  if first < closer { anchors[first] } else { none }
 }
 
 fn covers_both<Class: Key + Owned>(

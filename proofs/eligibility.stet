@@ -68,6 +68,7 @@ proof fn choice_is_eligible<Class: Key + Owned>(
 
   strong_neighbors_are_nearest(catalog, clusters, given, at, provider)
   strong_neighbors_are_nearest(catalog, clusters, given, partners[at] else at, provider)
+  offers_between(catalog, clusters, given, at, partners[at] else at, provider)
 }
 
 proof fn eligible_is_tried<Class: Key + Owned>(
@@ -92,6 +93,7 @@ proof fn eligible_is_tried<Class: Key + Owned>(
       and can_take(catalog, clusters, partners, given, at, other, provider) {
     strong_neighbors_are_nearest(catalog, clusters, given, at, provider)
     strong_neighbors_are_nearest(catalog, clusters, given, other, provider)
+    offers_between(catalog, clusters, given, at, other, provider)
     opener = min(at, other)
     closer = max(at, other)
     previous = candidates.just_before(given, opener)
@@ -167,6 +169,27 @@ proof fn strong_neighbors_are_nearest<Class: Key + Owned>(
 
   last_is_nearest(offers, at, provider)
   first_is_nearest(offers, at, provider)
+}
+
+proof fn offers_between<Class: Key + Owned>(
+  catalog: Catalog<Class>,
+  clusters: [Cluster<Class>],
+  given: [ProviderId?],
+  at: Int,
+  other: Int,
+  provider: ProviderId,
+) {
+  require given.size == clusters.size, strong_are_settled(catalog, clusters, given)
+  require 0 <= at < clusters.size, 0 <= other < clusters.size
+
+  spec offers = candidates.strong_offers(catalog, clusters)
+  claim (attracts(catalog, provider) and is_between(clusters, given, at, other, provider))
+    == offers[min(at, other)..max(at, other)].has(provider)
+
+  prove every i, cluster in clusters {
+    offers[i]
+      == if cluster.role is :strong and attracts(catalog, given[i]) { given[i] } else { none }
+  }
 }
 
 proof fn last_is_nearest(offers: [ProviderId?], at: Int, provider: ProviderId) {

@@ -151,6 +151,13 @@ test "any text inside a pair can keep it together" {
   expect shown("Aa[b]aA") == "U<A>L<a>?<[>L<b>?<]>L<a>U<A>"
 }
 
+// At this depth, reading through the text inside each pair would run out of time.
+test "nested pairs find the one provider inside that covers them" {
+  depth = 100_000
+  expect shown("[b".repeat(depth) + "A" + "b]".repeat(depth))
+    == "U<[>L<b>".repeat(depth) + "U<A>" + "L<b>U<]>".repeat(depth)
+}
+
 test "a pair leaves a neighbor that covers only one of its brackets" {
   expect shown("a/b%c") == "L<a>S</>L<b>S<%>L<c>"
 }

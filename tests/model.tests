@@ -51,7 +51,12 @@ pub fn World.expected(self) -> Split {
     if @closer_of(at) is some(closer) {
       around = known([previous, @strong_before(at), @strong_after(closer)])
       inside = known([@strong_after(at), @strong_before(closer)])
-      candidates = around + inside + known([outer]) + @preferred(at) + @preferred(closer)
+      candidates = around
+        + inside
+        + known([outer])
+        + @preferred(at)
+        + @preferred(closer)
+        + @strong_between(at, closer)
       if @first_covering(candidates, [at, closer]) is some(id) {
         promised[at] = id
         promised[closer] = id
@@ -113,6 +118,10 @@ fn World.strong_after(self, start: Int) -> Size? {
   }
 
   none
+}
+
+fn World.strong_between(self, start: Int, end: Int) -> List<Size> {
+  known(List.filled_by(end - start, i => @if_attracting(@strong_provider(start + i))))
 }
 
 // A closing bracket takes the nearest opening one of its kind that isn't in or inside a pair.
