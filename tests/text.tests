@@ -40,6 +40,14 @@ test "scripts choose the font, and spaces, digits and brackets follow" {
   expect shown("a「b」c") == "latin<a>cjk<「>latin<b>cjk<」>latin<c>"
 }
 
+test "an angle bracket pairs with either spelling of its partner" {
+  angles = Provider { name: "angles", ranges: [range(0x2329, 0x232a), range(0x3008, 0x3009)] }
+  catalog =
+    Catalog.new(providers() + [angles], Map<TextClass, List<Text>>(), ["latin", "cjk", "angles"])
+  runs = split_text(catalog, each("\u{2329}a\u{3009}", "\u{3008}a\u{232a}")).runs
+  expect runs.map(run => run.provider) == [3, 0, 3]
+}
+
 test "a joined emoji stays whole, and doesn't take the digits after it" {
   expect shown("東👩\u{200d}🔬 42") == "cjk<東>emoji<👩\u{200d}🔬>cjk< 42>"
 }
