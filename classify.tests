@@ -42,8 +42,11 @@ test "each bracket pairs with the one that Unicode says" {
   expect unicode_pairs.words().count() == bracket_pairs.size
   for pair in unicode_pairs.words() {
     [opener, closer] = pair.char_list() else panic("a pair has two characters")
-    expect role_alone(opener) == :open(u32(opener))
-    expect role_alone(closer) == :close(u32(opener))
+
+    // Canonically equivalent brackets are of one kind.
+    [kind] = unicode.nfc("{opener}").char_list() else panic("a bracket normalizes to a bracket")
+    expect role_alone(opener) == :open(u32(kind))
+    expect role_alone(closer) == :close(u32(kind))
   }
 }
 
