@@ -17,7 +17,7 @@
 - A cluster with no symbols is accepted, and every provider covers it.
 - A provider with no ranges, an empty list and a name that's repeated within a list are all accepted.
 - In text, a grapheme is a bracket if its first code point is one, even if it has a script, as Tibetan's brackets do.
-- In text, brackets pair by their exact code points, so U+2329 doesn't pair with U+3009, though it normalizes to U+3008.
+- In text, canonically equivalent brackets are of one kind, so U+2329 pairs with U+3009. A fullwidth bracket doesn't pair with an ASCII one.
 - In text, quotation marks are neutral and aren't paired, since which one opens depends on the language.
 - In text, private-use and unassigned characters are strong, and their class is `:script(:unknown)`.
 - In text, a character is an emoji if Unicode shows it as one by default, or if U+FE0F or a skin tone asks for that. U+FE0E makes it text.

@@ -134,8 +134,11 @@ fn having(property: Str) -> Coverage {
 fn roles_of(pairs: [(Symbol, Symbol)]) -> Map<Symbol, Role> {
   var roles = Map<Symbol, Role>()
   for (opener, closer) in pairs {
-    roles[opener] = :open(opener)
-    roles[closer] = :close(opener)
+    // U+2329 and U+232A are canonically equivalent to U+3008 and U+3009, so they pair with those
+    // too.
+    kind = if opener == 0x2329 { 0x3008 } else { opener }
+    roles[opener] = :open(kind)
+    roles[closer] = :close(kind)
   }
 
   roles
