@@ -12,3 +12,10 @@ test "the demo prints each run, and then what no font has" {
 
     """
 }
+
+test "a picture that's text by default goes to the only font that has it" {
+  catalog = fonts()
+  [run] = split_text(catalog, each("🕵", "👁\u{200d}🗨", " 🏽", "😀\u{fe0e}")).runs
+    else panic("one grapheme is one run")
+  expect run.provider.map(id => catalog.name(id)) == "Emoji"
+}
