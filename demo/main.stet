@@ -5,7 +5,7 @@ import fallback/text { TextClass, split_text }
 
 const sample = "Tokyo (東京) says 「Привет!」 👩\u{200d}🔬 42 שלום"
 
-fn fonts() -> Catalog<TextClass> {
+fn providers() -> List<Provider> {
   ascii = Range { first: 0x20, last: 0x7e }
   accented = Range { first: 0xa0, last: 0x36f }
   cyrillic = Range { first: 0x400, last: 0x4ff }
@@ -13,7 +13,7 @@ fn fonts() -> Catalog<TextClass> {
   pictures = Range { first: 0x1f1e6, last: 0x1faff }
   joiner = Range { first: 0x200d, last: 0x200d }
   selectors = Range { first: 0xfe0e, last: 0xfe0f }
-  providers = [
+  [
     Provider { name: "Serif", ranges: [ascii, accented] },
     Provider { name: "Sans", ranges: [ascii, accented, cyrillic] },
     Provider { name: "Mincho", ranges: [ascii, cyrillic, japanese] },
@@ -23,12 +23,14 @@ fn fonts() -> Catalog<TextClass> {
       attracts_neutrals: false,
     },
   ]
+}
 
+fn fonts() -> Catalog<TextClass> {
   var preferences = Map<TextClass, List<Text>>()
   preferences[:script(:cyrillic)] = ["Sans"]
   preferences[:script(:han)] = ["Mincho"]
   preferences[:emoji] = ["Emoji"]
-  Catalog.new(providers, preferences, last_resort: ["Serif", "Sans", "Mincho"])
+  Catalog.new(providers(), preferences, last_resort: ["Serif", "Sans", "Mincho"])
 }
 
 fn print_runs(catalog: Catalog<TextClass>, text: Str) {

@@ -19,3 +19,13 @@ test "a picture that's text by default goes to the only font that has it" {
     else panic("one grapheme is one run")
   expect run.provider.map(id => catalog.name(id)) == "Emoji"
 }
+
+test "no character that some font has is reported as missing" {
+  catalog = fonts()
+  for range in providers().flat_map(provider => provider.ranges) {
+    for code in range.first..=range.last {
+      c = Char.of(code) else panic("the fonts only have characters")
+      expect (c, split_text(catalog, "{c}").uncovered.size) == (c, 0)
+    }
+  }
+}
