@@ -33,7 +33,7 @@ nobody: <☃>
 ```
 The clusters are graphemes, and each one's class is its script or `:emoji`. Those with no script, such as spaces, digits and punctuation, are neutral, and their class is `:script(:common)`. Each run has its byte offset, and the result's `uncovered` lists the graphemes that got no provider.
 
-Every code point has to be covered, even a line break, a joiner or a variation selector. Fonts often leave those out of their tables, so add them to a font's ranges. Give an emoji font `attracts_neutrals: false`, or it will take the spaces and digits that follow an emoji.
+Every code point has to be covered, even a line break, a joiner or a variation selector. Fonts often leave those out of their tables, so add them to a font's ranges. Give an emoji font `attracts_neutrals: false`, or it will take the spaces and digits that follow an emoji. Put it at the end of `last_resort` too, since a picture that's text by default, such as 🕵, isn't of the class `:emoji`.
 
 demo/main.stet is a longer example, which splits its arguments. Build it with `stet build demo/main.stet`.
 

@@ -30,7 +30,9 @@ fn fonts() -> Catalog<TextClass> {
   preferences[:script(:cyrillic)] = ["Sans"]
   preferences[:script(:han)] = ["Mincho"]
   preferences[:emoji] = ["Emoji"]
-  Catalog.new(providers(), preferences, last_resort: ["Serif", "Sans", "Mincho"])
+
+  // Emoji is a last resort too, for pictures such as 🕵 that are text by default.
+  Catalog.new(providers(), preferences, last_resort: ["Serif", "Sans", "Mincho", "Emoji"])
 }
 
 fn print_runs(catalog: Catalog<TextClass>, text: Str) {
