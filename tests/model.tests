@@ -25,6 +25,27 @@ test "the package agrees with the model" {
   }
 }
 
+test "the package agrees with the model where brackets depend on the text inside" {
+  for seed in 0..20_000 {
+    world = bracketed_world(seed)
+    expect (seed, actual(world)) == (seed, world.expected())
+  }
+}
+
+// This doesn't use the model's answers, so it can find a fault in README.md's rules themselves.
+test "a pair isn't split if either bracket's provider covers both" {
+  for seed in 0..20_000 {
+    world = bracketed_world(seed)
+    given = actual(world).runs.flat_map(run => List.filled(run.end - run.start, run.provider))
+    for opener in 0..given.size {
+      closer = world.closer_of(opener) else continue
+      if world.first_covering(known([given[opener], given[closer]]), [opener, closer]) is not none {
+        expect (seed, given[opener]) == (seed, given[closer])
+      }
+    }
+  }
+}
+
 fn actual(world: World) -> Split {
   var preferences = Map<Int, List<Text>>()
   for class, list in world.lists { preferences[class] = list.map(id => "{id}") }
@@ -156,6 +177,24 @@ fn random_world(seed: Int) -> World {
     last_resort: random_ids(edit rng, 2),
     pieces: List.filled_by(rng.below(16), _ => random_piece(edit rng)),
   }
+}
+
+// One pair is around everything, and only strong clusters have a list. So the others can only get a
+// provider from the text, which `random_world` seldom tests.
+fn bracketed_world(seed: Int) -> World {
+  var world = random_world(seed)
+  world.last_resort = []
+  world.pieces.insert(0, Piece { symbols: [2], class: 0, role: :open(9) })
+  world.pieces.push(Piece { symbols: [3], class: 0, role: :close(9) })
+  for edit piece in world.pieces {
+    piece.class = if piece.role is :strong {
+      piece.class % world.lists.size
+    } else {
+      world.lists.size
+    }
+  }
+
+  world
 }
 
 fn random_provider(edit rng: random.Rng, id: Int) -> Provider {
