@@ -76,10 +76,12 @@ Ann: 0..2
 Luc: 2..3
 uncovered: [3]
 ```
-A run is `clusters[run.start..run.end]`, and its provider is a position in `providers`. Clusters that nobody covers form runs whose provider is none. `Catalog.new` fails on a repeated name, an unknown name or a range that runs backward.
+A run is `clusters[run.start..run.end]`, and its provider is a position in `providers`. Clusters that none of their candidates covers form runs whose provider is none. To have every provider tried, name them all in `last_resort`. `Catalog.new` fails on a repeated name, an unknown name or a range that runs backward.
 
 ## How a provider is chosen
 A class's *list* is its preferences, followed by `last_resort`. Each cluster goes to the first of these candidates that covers all of it.
+
+A cluster's *neighbors* are the candidates that come before its list.
 
 | Role | Candidates, in order |
 |-|-|
@@ -131,4 +133,4 @@ The time is linear in the input, times the number of providers that are tried. I
 - Speed. Tests on long input would time out on a quadratic search for brackets or neighbors. The benchmark is run by hand.
 - An id that you pass to `name`, `covers` or `attracts_neutrals` is checked at run time when it's used, as an index is.
 
-`split` and `split_text` are also compared with a slow model, on 20,000 and 10,000 random inputs.
+`split` and `split_text` are also compared with a slow model, on 40,000 and 10,000 random inputs.
