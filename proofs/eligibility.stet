@@ -185,11 +185,6 @@ proof fn offers_between<Class: Key + Owned>(
   spec offers = candidates.strong_offers(catalog, clusters)
   claim (attracts(catalog, provider) and is_between(clusters, given, at, other, provider))
     == offers[min(at, other)..max(at, other)].has(provider)
-
-  prove every i, cluster in clusters {
-    offers[i]
-      == if cluster.role is :strong and attracts(catalog, given[i]) { given[i] } else { none }
-  }
 }
 
 proof fn last_is_nearest(offers: [ProviderId?], at: Int, provider: ProviderId) {
