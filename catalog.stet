@@ -11,11 +11,13 @@ pub data Provider { name: Text, ranges: List<Range>, attracts_neutrals: Bool = t
 // A provider's position in the list that the catalog was made from.
 pub type ProviderId = Size
 
-// Each case holds the name of the provider that's at fault.
+// Each Text is the name of the provider that's at fault.
 pub type CatalogError =
   | repeated_provider(Text)
   | unknown_provider(Text)
   | backward_range(Text, Range)
+  | backward_ignorable_range(Range)
+  | backward_optional_range(Range)
 
 CatalogError is Shown {
   fn text(self) -> Text {
@@ -24,6 +26,10 @@ CatalogError is Shown {
       :unknown_provider(name) => "{name} is preferred, but no provider has that name"
       :backward_range(name, range) =>
         "{name} has a range that runs backward, from {range.first} to {range.last}"
+      :backward_ignorable_range(range) =>
+        "the ignorable set has a range that runs backward, from {range.first} to {range.last}"
+      :backward_optional_range(range) =>
+        "the optional set has a range that runs backward, from {range.first} to {range.last}"
     }
   }
 }
@@ -36,6 +42,8 @@ pub type Catalog<Class: Key + Owned> {
   // Each of these lists already ends with the last resorts.
   preferences: Map<Class, List<ProviderId>>,
   last_resort: List<ProviderId>,
+  ignorable: Coverage,
+  optional: Coverage,
 }
   claim @coverages.size == @names.size and @attracting.size == @names.size
   claim every id in @last_resort { id < @names.size }
@@ -45,15 +53,23 @@ pub type Catalog<Class: Key + Owned> {
 
 // `preferences` names each class's providers, best first. Those in `last_resort` are tried after
 // them, and are the only ones for a class that has no list.
+//
+// In a split, every provider covers the `ignorable` symbols. A cluster does without its `optional`
+// ones if none of its candidates covers all of it. A symbol that's in both sets is ignorable.
 pub fn Catalog.new<Class: Key + Owned + Copy>(
   providers: [Provider],
   preferences: Map<Class, List<Text>>,
   last_resort: [Text] = [],
+  ignorable: [Range] = [],
+  optional: [Range] = [],
 ) -> Catalog<Class> fails CatalogError {
   claim never panics
   claim terminates
 
-  claim succeeds == is_valid(providers, preferences, last_resort)
+  claim succeeds
+    == (is_valid(providers, preferences, last_resort)
+      and run_forward(ignorable)
+      and run_forward(optional))
   claim if succeeds {
     every id: ProviderId { result.has(id) == (id < providers.size) }
   }
@@ -80,6 +96,22 @@ pub fn Catalog.new<Class: Key + Owned + Copy>(
     every id, provider in providers { result.attracts_neutrals(id) == provider.attracts_neutrals }
   }
 
+  claim if succeeds {
+    every symbol: Symbol {
+      result.is_ignorable(symbol) == coverage.is_in(ignorable, symbol)
+    }
+  }
+
+  claim if succeeds {
+    every symbol: Symbol {
+      result.is_optional(symbol)
+        == (coverage.is_in(optional, symbol) and not coverage.is_in(ignorable, symbol))
+    }
+  }
+
+  if first_backward(ignorable) is some(range) { fail :backward_ignorable_range(range) }
+  if first_backward(optional) is some(range) { fail :backward_optional_range(range) }
+
   ids = ids_by_name(providers)
   last_ids = ids_of(last_resort, ids)
   var lists = Map<Class, List<ProviderId>>()
@@ -101,6 +133,8 @@ pub fn Catalog.new<Class: Key + Owned + Copy>(
     attracting: providers.map(provider => provider.attracts_neutrals),
     preferences: lists,
     last_resort: last_ids,
+    ignorable: Coverage.of(ignorable),
+    optional: Coverage.of(optional),
   }
 }
 
@@ -135,18 +169,22 @@ fn ids_of(names: [Text], ids: Map<Text, ProviderId>) -> List<ProviderId> fails C
 }
 
 fn coverage_of(provider: Provider) -> Coverage fails CatalogError {
-  claim succeeds == runs_forward(provider)
+  claim succeeds == run_forward(provider.ranges)
   claim if succeeds {
     every symbol: Symbol {
       result.includes(symbol) == coverage.is_in(provider.ranges, symbol)
     }
   }
 
-  if provider.ranges.first_where(range => range.first > range.last) is some(range) {
-    fail :backward_range(provider.name, range)
-  }
+  if first_backward(provider.ranges) is some(range) { fail :backward_range(provider.name, range) }
 
   Coverage.of(provider.ranges)
+}
+
+fn first_backward(ranges: [Range]) -> Range? {
+  claim (result is none) == run_forward(ranges)
+
+  ranges.first_where(range => range.first > range.last)
 }
 
 // The id has to be one of this catalog's.
@@ -196,13 +234,19 @@ pub spec fn Catalog.includes_all(self, provider: ProviderId, symbols: [Symbol]) 
   every symbol in symbols { @includes(provider, symbol) }
 }
 
+pub spec fn Catalog.is_ignorable(self, symbol: Symbol) -> Bool { @ignorable.includes(symbol) }
+
+pub spec fn Catalog.is_optional(self, symbol: Symbol) -> Bool {
+  @optional.includes(symbol) and not @is_ignorable(symbol)
+}
+
 spec fn is_valid<Class: Key + Owned>(
   providers: [Provider],
   preferences: Map<Class, List<Text>>,
   last_resort: [Text],
 ) -> Bool {
   have_distinct_names(providers)
-    and (every provider in providers { runs_forward(provider) })
+    and (every provider in providers { run_forward(provider.ranges) })
     and are_known(providers, last_resort)
     and every _, names in preferences { are_known(providers, names) }
 }
@@ -213,8 +257,8 @@ spec fn have_distinct_names(providers: [Provider]) -> Bool {
   }
 }
 
-spec fn runs_forward(provider: Provider) -> Bool {
-  every range in provider.ranges { range.first <= range.last }
+spec fn run_forward(ranges: [Range]) -> Bool {
+  every range in ranges { range.first <= range.last }
 }
 
 spec fn are_known(providers: [Provider], names: [Text]) -> Bool {

@@ -47,3 +47,37 @@ test "a backward range is refused" {
   expect "{CatalogError.backward_range("odd", backward)}"
     == "odd has a range that runs backward, from 2 to 1"
 }
+
+test "a backward range in either set is refused, and the error says which" {
+  backward = Range { first: 9, last: 8 }
+  good = [Range { first: 8, last: 8 }]
+  bad = [good[0], backward]
+  expect Catalog.new(
+    providers(),
+    prefer([]),
+    ignorable: bad,
+    optional: good,
+  ) fails :backward_ignorable_range(backward)
+  expect Catalog.new(
+    providers(),
+    prefer([]),
+    ignorable: good,
+    optional: bad,
+  ) fails :backward_optional_range(backward)
+  expect "{CatalogError.backward_ignorable_range(backward)}"
+    == "the ignorable set has a range that runs backward, from 9 to 8"
+  expect "{CatalogError.backward_optional_range(backward)}"
+    == "the optional set has a range that runs backward, from 9 to 8"
+}
+
+test "the catalog answers from a provider's own ranges, whatever is in the sets" {
+  catalog = Catalog.new(
+    providers(),
+    prefer(["low", "high"]),
+    ignorable: [Range { first: 8, last: 8 }],
+    optional: [Range { first: 9, last: 9 }],
+  )
+  symbol: Symbol = each(8, 9)
+  expect not catalog.covers(0, [5, symbol])
+  expect catalog.first_choice(:letter, [5, symbol]) == 1
+}
