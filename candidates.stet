@@ -99,7 +99,7 @@ pub spec fn first_listed<Class: Key + Owned>(
   class: Class,
   symbols: [Symbol],
 ) -> ProviderId? {
-  catalog.preferred(class).first_where(provider => catalog.includes_all(provider, symbols))
+  catalog.preferred(class).first_where(provider => catalog.suits(provider, symbols))
 }
 
 pub spec fn just_before(chosen: [ProviderId?], at: Int) -> ProviderId? {
@@ -126,6 +126,6 @@ pub spec fn first_covering<Class: Key + Owned>(
   offers: [ProviderId?],
   symbols: [Symbol],
 ) -> ProviderId? {
-  at = try offers.find_where(offer => offer is some(id) and catalog.includes_all(id, symbols))
+  at = try offers.find_where(offer => offer is some(id) and catalog.suits(id, symbols))
   offers[at]
 }

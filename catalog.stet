@@ -198,19 +198,38 @@ pub fn Catalog.preferred(self, class: Class) -> [ProviderId] {
   if @preferences.get(class) is some(list) { list[..] } else { @last_resort[..] }
 }
 
-// Whether a provider has every one of the symbols. The id has to be one of this catalog's.
+// Whether a provider's own ranges have every one of the symbols, even the ignorable ones. The id
+// has to be one of this catalog's.
 pub fn Catalog.covers(self, provider: ProviderId, symbols: [Symbol]) -> Bool {
   claim result == @includes_all(provider, symbols)
 
   symbols.all(symbol => @coverages[provider].has(symbol))
 }
 
-// Returns the first of a class's providers that has every one of the symbols.
+// Returns the first of a class's providers whose own ranges have every one of the symbols.
 pub fn Catalog.first_choice(self, class: Class, symbols: [Symbol]) -> ProviderId? {
   claim @is_first_choice(result, class, symbols)
 
   for provider in @preferred(class) {
     if @covers(provider, symbols) { return provider }
+  }
+
+  none
+}
+
+// Whether a split may give the symbols to a provider.
+internal fn Catalog.can_take(self, provider: ProviderId, symbols: [Symbol]) -> Bool {
+  claim result == @suits(provider, symbols)
+
+  symbols.all(symbol => @coverages[provider].has(symbol) or @ignorable.has(symbol))
+}
+
+// Returns the first of a class's providers that can take the symbols.
+internal fn Catalog.first_taker(self, class: Class, symbols: [Symbol]) -> ProviderId? {
+  claim @is_first_suited(result, class, symbols)
+
+  for provider in @preferred(class) {
+    if @can_take(provider, symbols) { return provider }
   }
 
   none
@@ -238,6 +257,11 @@ pub spec fn Catalog.is_ignorable(self, symbol: Symbol) -> Bool { @ignorable.incl
 
 pub spec fn Catalog.is_optional(self, symbol: Symbol) -> Bool {
   @optional.includes(symbol) and not @is_ignorable(symbol)
+}
+
+// The provider lacks only ignorable symbols.
+pub spec fn Catalog.suits(self, provider: ProviderId, symbols: [Symbol]) -> Bool {
+  every symbol in symbols { @includes(provider, symbol) or @is_ignorable(symbol) }
 }
 
 spec fn is_valid<Class: Key + Owned>(
@@ -284,5 +308,19 @@ pub spec fn Catalog.is_first_choice(
   provider = choice else return every other in list { not @includes_all(other, symbols) }
   @includes_all(provider, symbols) and any rank in 0..list.size {
     list[rank] == provider and every better in 0..rank { not @includes_all(list[better], symbols) }
+  }
+}
+
+// The same for a split, where a provider only has to suit the symbols.
+pub spec fn Catalog.is_first_suited(
+  self,
+  choice: ProviderId?,
+  class: Class,
+  symbols: [Symbol],
+) -> Bool {
+  list = @preferred(class)
+  provider = choice else return every other in list { not @suits(other, symbols) }
+  @suits(provider, symbols) and any rank in 0..list.size {
+    list[rank] == provider and every better in 0..rank { not @suits(list[better], symbols) }
   }
 }

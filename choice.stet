@@ -96,7 +96,7 @@ fn choose_if_strong<Class: Key + Owned>(
       none
     }
 
-  if cluster.role is :strong { catalog.first_choice(cluster.class, cluster.symbols) } else { none }
+  if cluster.role is :strong { catalog.first_taker(cluster.class, cluster.symbols) } else { none }
 }
 
 // Returns the provider that a cluster offers to its neutral neighbors, given its own.
@@ -116,10 +116,10 @@ fn choose_for_neutral<Class: Key + Owned>(
       else first_listed(catalog, cluster.class, cluster.symbols))
 
   for offer in offers {
-    if offer is some(provider) and catalog.covers(provider, cluster.symbols) { return provider }
+    if offer is some(provider) and catalog.can_take(provider, cluster.symbols) { return provider }
   }
 
-  catalog.first_choice(cluster.class, cluster.symbols)
+  catalog.first_taker(cluster.class, cluster.symbols)
 }
 
 // Tries the neighbors' providers in order, and then each bracket's own list. Returns none if none
@@ -130,7 +130,7 @@ fn choose_for_pair<Class: Key + Owned>(
   closer: Cluster<Class>,
   offers: [ProviderId?],
 ) -> ProviderId? {
-  claim if result is some(provider) { includes_both(catalog, provider, opener, closer) }
+  claim if result is some(provider) { suits_both(catalog, provider, opener, closer) }
   claim if catalog.has_all(offers) and result is some(provider) { catalog.has(provider) }
   claim if offers.size > 0 and can_share(catalog, opener, closer, offers[0]) { result is not none }
 
@@ -141,17 +141,17 @@ fn choose_for_pair<Class: Key + Owned>(
       else first_listed(catalog, closer.class, both))
 
   for offer in offers {
-    if offer is some(provider) and covers_both(catalog, provider, opener, closer) {
+    if offer is some(provider) and can_take_both(catalog, provider, opener, closer) {
       return provider
     }
   }
 
   for provider in catalog.preferred(opener.class) {
-    if covers_both(catalog, provider, opener, closer) { return provider }
+    if can_take_both(catalog, provider, opener, closer) { return provider }
   }
 
   for provider in catalog.preferred(closer.class) {
-    if covers_both(catalog, provider, opener, closer) { return provider }
+    if can_take_both(catalog, provider, opener, closer) { return provider }
   }
 
   none
@@ -178,18 +178,18 @@ fn choose_from_inside<Class: Key + Owned>(
   for provider, positions in used_at {
     invariant first <= closer
     invariant if are_listed and first < closer {
-      first >= opener and anchors[first] is some(best) and catalog.includes_all(best, both)
+      first >= opener and anchors[first] is some(best) and catalog.suits(best, both)
     }
 
     invariant if are_listed {
       every i in opener..first {
-        if anchors[i] is some(other) { _rest.has(other) or not catalog.includes_all(other, both) }
+        if anchors[i] is some(other) { _rest.has(other) or not catalog.suits(other, both) }
       }
     }
 
     if places.next_from(positions, opener) is some(at)
         and at < first
-        and covers_both(catalog, provider, clusters[opener], clusters[closer]) {
+        and can_take_both(catalog, provider, clusters[opener], clusters[closer]) {
       first = at
     }
   }
@@ -197,13 +197,13 @@ fn choose_from_inside<Class: Key + Owned>(
   if first < closer { anchors[first] } else { none }
 }
 
-fn covers_both<Class: Key + Owned>(
+fn can_take_both<Class: Key + Owned>(
   catalog: Catalog<Class>,
   provider: ProviderId,
   a: Cluster<Class>,
   b: Cluster<Class>,
 ) -> Bool {
-  catalog.covers(provider, a.symbols) and catalog.covers(provider, b.symbols)
+  catalog.can_take(provider, a.symbols) and catalog.can_take(provider, b.symbols)
 }
 
 // The claims are written in terms of these definitions.
@@ -216,9 +216,9 @@ pub spec fn is_allowed<Class: Key + Owned>(
   choice: ProviderId?,
 ) -> Bool {
   if cluster.role is not :strong and choice is some(provider) {
-    catalog.includes_all(provider, cluster.symbols)
+    catalog.suits(provider, cluster.symbols)
   } else {
-    catalog.is_first_choice(choice, cluster.class, cluster.symbols)
+    catalog.is_first_suited(choice, cluster.class, cluster.symbols)
   }
 }
 
@@ -232,7 +232,7 @@ pub spec fn stays<Class: Key + Owned>(
   if cluster.role is :neutral
       and previous is some(provider)
       and catalog.attracts_neutrals(provider)
-      and catalog.includes_all(provider, cluster.symbols) {
+      and catalog.suits(provider, cluster.symbols) {
     choice == previous
   } else {
     true
@@ -270,22 +270,18 @@ pub spec fn can_share<Class: Key + Owned>(
 ) -> Bool {
   (previous is some(provider)
       and catalog.attracts_neutrals(provider)
-      and includes_both(catalog, provider, opener, closer))
-    or (any other in catalog.preferred(opener.class) {
-      includes_both(catalog, other, opener, closer)
-    })
-    or (any other in catalog.preferred(closer.class) {
-      includes_both(catalog, other, opener, closer)
-    })
+      and suits_both(catalog, provider, opener, closer))
+    or (any other in catalog.preferred(opener.class) { suits_both(catalog, other, opener, closer) })
+    or (any other in catalog.preferred(closer.class) { suits_both(catalog, other, opener, closer) })
 }
 
-spec fn includes_both<Class: Key + Owned>(
+spec fn suits_both<Class: Key + Owned>(
   catalog: Catalog<Class>,
   provider: ProviderId,
   a: Cluster<Class>,
   b: Cluster<Class>,
 ) -> Bool {
-  catalog.includes_all(provider, a.symbols) and catalog.includes_all(provider, b.symbols)
+  catalog.suits(provider, a.symbols) and catalog.suits(provider, b.symbols)
 }
 
 // What a cluster has been given once `choose` has dealt with those before `end`.

@@ -78,8 +78,8 @@ spec fn can_take<Class: Key + Owned>(
   provider: ProviderId,
 ) -> Bool {
   is_eligible(catalog, clusters, partners, given, at, other, provider)
-    and catalog.includes_all(provider, clusters[at].symbols)
-    and catalog.includes_all(provider, clusters[other].symbols)
+    and catalog.suits(provider, clusters[at].symbols)
+    and catalog.suits(provider, clusters[other].symbols)
 }
 
 // `other` is the cluster's partner, or the cluster itself if it has none.

@@ -37,7 +37,7 @@ pub fn split<Class: Key + Owned>(catalog: Catalog<Class>, clusters: [Cluster<Cla
   claim every run in result.runs {
     every at in run.start..run.end {
       if clusters[at].role is :strong {
-        catalog.is_first_choice(run.provider, clusters[at].class, clusters[at].symbols)
+        catalog.is_first_suited(run.provider, clusters[at].class, clusters[at].symbols)
       }
     }
   }
@@ -45,13 +45,13 @@ pub fn split<Class: Key + Owned>(catalog: Catalog<Class>, clusters: [Cluster<Cla
   // No provider is given a symbol that it lacks.
   claim every run in result.runs {
     if run.provider is some(provider) {
-      every at in run.start..run.end { catalog.includes_all(provider, clusters[at].symbols) }
+      every at in run.start..run.end { catalog.suits(provider, clusters[at].symbols) }
     }
   }
 
   // No cluster goes without if one of its preferred providers covers it.
   claim every at in result.uncovered {
-    at < clusters.size and catalog.is_first_choice(none, clusters[at].class, clusters[at].symbols)
+    at < clusters.size and catalog.is_first_suited(none, clusters[at].class, clusters[at].symbols)
   }
 
   // A neutral cluster doesn't end a run whose provider covers it and attracts neutrals.
@@ -59,7 +59,7 @@ pub fn split<Class: Key + Owned>(catalog: Catalog<Class>, clusters: [Cluster<Cla
     if run.provider is some(provider)
         and clusters.get(run.end) is some(next)
         and next.role is :neutral {
-      not (catalog.attracts_neutrals(provider) and catalog.includes_all(provider, next.symbols))
+      not (catalog.attracts_neutrals(provider) and catalog.suits(provider, next.symbols))
     }
   }
 

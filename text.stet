@@ -63,7 +63,7 @@ pub fn split_text(catalog: Catalog<TextClass>, text: Str) -> TextSplit {
 
   // No grapheme is reported if one of its preferred providers covers it.
   claim every missing in result.uncovered {
-    catalog.is_first_choice(none, classify.class_of(missing.text), code_points(missing.text))
+    catalog.is_first_suited(none, classify.class_of(missing.text), code_points(missing.text))
   }
 
   // The runs are those of `split`, so its rules for neutral clusters and brackets hold here too.
@@ -138,9 +138,9 @@ spec fn is_allowed(catalog: Catalog<TextClass>, grapheme: Str, choice: ProviderI
   class = classify.class_of(grapheme)
   first = symbols.first() else return false
   if choice is some(provider) and (class == :script(:common) or classify.is_bracket(first)) {
-    catalog.includes_all(provider, symbols)
+    catalog.suits(provider, symbols)
   } else {
-    catalog.is_first_choice(choice, class, symbols)
+    catalog.is_first_suited(choice, class, symbols)
   }
 }
 

@@ -99,7 +99,7 @@ proof fn eligible_is_tried<Class: Key + Owned>(
     previous = candidates.just_before(given, opener)
     outer = candidates.just_outside(partners, given, opener)
     if partners[at] is not none {
-      prove catalog.includes_all(provider, clusters[opener].symbols + clusters[closer].symbols)
+      prove catalog.suits(provider, clusters[opener].symbols + clusters[closer].symbols)
       prove candidates.for_pair(catalog, clusters, opener, closer, previous, outer) is not none
     }
   }
@@ -132,7 +132,7 @@ proof fn neighbor_is_first<Class: Key + Owned>(
     strong_neighbors_are_nearest(catalog, clusters, given, at, taker)
     strong_neighbors_are_nearest(catalog, clusters, given, other, taker)
     both = clusters[min(at, other)].symbols + clusters[max(at, other)].symbols
-    prove catalog.includes_all(provider, both)
+    prove catalog.suits(provider, both)
   }
 }
 

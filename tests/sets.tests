@@ -1,0 +1,48 @@
+// Worked examples of ignorable and optional symbols that aren't text.
+
+import fallback { Catalog, Cluster, Provider, Range, Role, Split, Symbol }
+
+const a = 0
+const b = 1
+
+fn range(first: Symbol, last: Symbol) -> Range { Range { first, last } }
+
+// 9 is optional. 8 is in both sets, which makes it ignorable. Only the class 0 has a list.
+fn catalog() -> Catalog<Int> {
+  providers = [
+    Provider { name: "A", ranges: [range(1, 3)] },
+    Provider { name: "B", ranges: [range(2, 2), range(9, 9)] },
+  ]
+
+  var preferences = Map<Int, List<Text>>()
+  preferences[0] = ["A", "B"]
+  Catalog.new(providers, preferences, ignorable: [range(8, 8)], optional: [range(8, 9)]) catch e {
+    panic("{e}")
+  }
+}
+
+fn cluster(role: Role, symbols: [Symbol], class: Int = 0) -> Cluster<Int> {
+  Cluster { symbols, class, role }
+}
+
+fn split(clusters: [Cluster<Int>]) -> Split { fallback.split(catalog(), clusters) }
+
+// Each cluster's provider.
+fn given(found: Split) -> List<Size?> {
+  found.runs.flat_map(run => List.filled(run.end - run.start, run.provider))
+}
+
+test "an ignorable symbol doesn't count against a provider, in any role" {
+  found = split([
+    cluster(:strong, [1, 8]),
+    cluster(:open(2), [8, 2]),
+    cluster(:neutral, [2, 8, 8]),
+    cluster(:close(2), [3, 8]),
+  ])
+  expect given(found) == [a, a, a, a]
+}
+
+test "the rest of a cluster still has to be covered" {
+  found = split([cluster(:strong, [9, 8]), cluster(:strong, [4, 8])])
+  expect given(found) == [b, none]
+}
