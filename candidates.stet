@@ -2,12 +2,13 @@
 // shares nothing with the code that chooses.
 
 import ./brackets
-import ./catalog { Catalog, ProviderId }
+import ./catalog { Catalog, Fit, ProviderId }
 import ./cluster { Cluster }
 import ./coverage { Symbol }
 import ./neighbors { first_from, last_up_to }
 
-// Each cluster has the first of its candidates that covers it, or has none if none does.
+// Each cluster has the first of its candidates that covers it, or else the first that lacks only
+// optional symbols, or else none.
 pub spec fn are_followed<Class: Key + Owned>(
   catalog: Catalog<Class>,
   clusters: [Cluster<Class>],
@@ -17,7 +18,7 @@ pub spec fn are_followed<Class: Key + Owned>(
   every at, cluster in clusters {
     chosen[at]
       == if cluster.role is :strong {
-        first_listed(catalog, cluster.class, cluster.symbols)
+        for_strong(catalog, cluster)
       } else if partners[at] is some(other)
           and for_pair(
             catalog,
@@ -40,6 +41,14 @@ pub spec fn are_followed<Class: Key + Owned>(
   }
 }
 
+pub spec fn for_strong<Class: Key + Owned>(
+  catalog: Catalog<Class>,
+  cluster: Cluster<Class>,
+) -> ProviderId? {
+  first_listed(catalog, cluster.class, cluster.symbols, :full)
+    else first_listed(catalog, cluster.class, cluster.symbols, :approximate)
+}
+
 pub spec fn for_neutral<Class: Key + Owned>(
   catalog: Catalog<Class>,
   clusters: [Cluster<Class>],
@@ -48,14 +57,24 @@ pub spec fn for_neutral<Class: Key + Owned>(
   outer: ProviderId?,
 ) -> ProviderId? {
   strong = strong_offers(catalog, clusters)
-  symbols = clusters[at].symbols
   offers = [
     if_attracting(catalog, previous),
     first_from(strong, at),
     last_up_to(strong, at),
     if_attracting(catalog, outer),
   ]
-  first_covering(catalog, offers, symbols) else first_listed(catalog, clusters[at].class, symbols)
+  first_for_neutral(catalog, clusters[at], offers, :full)
+    else first_for_neutral(catalog, clusters[at], offers, :approximate)
+}
+
+pub spec fn first_for_neutral<Class: Key + Owned>(
+  catalog: Catalog<Class>,
+  cluster: Cluster<Class>,
+  offers: [ProviderId?],
+  fit: Fit,
+) -> ProviderId? {
+  first_covering(catalog, offers, cluster.symbols, fit)
+    else first_listed(catalog, cluster.class, cluster.symbols, fit)
 }
 
 pub spec fn for_pair<Class: Key + Owned>(
@@ -67,7 +86,6 @@ pub spec fn for_pair<Class: Key + Owned>(
   outer: ProviderId?,
 ) -> ProviderId? {
   strong = strong_offers(catalog, clusters)
-  symbols = clusters[opener].symbols + clusters[closer].symbols
   offers = [
     if_attracting(catalog, previous),
     last_up_to(strong, opener),
@@ -76,10 +94,24 @@ pub spec fn for_pair<Class: Key + Owned>(
     last_up_to(strong, closer),
     if_attracting(catalog, outer),
   ]
-  first_covering(catalog, offers, symbols)
-    else first_listed(catalog, clusters[opener].class, symbols)
-    else first_listed(catalog, clusters[closer].class, symbols)
-    else first_covering(catalog, strong[opener..closer], symbols)
+  inside = strong[opener..closer]
+  first_for_pair(catalog, clusters[opener], clusters[closer], offers, inside, :full)
+    else first_for_pair(catalog, clusters[opener], clusters[closer], offers, inside, :approximate)
+}
+
+pub spec fn first_for_pair<Class: Key + Owned>(
+  catalog: Catalog<Class>,
+  opener: Cluster<Class>,
+  closer: Cluster<Class>,
+  offers: [ProviderId?],
+  inside: [ProviderId?],
+  fit: Fit,
+) -> ProviderId? {
+  symbols = opener.symbols + closer.symbols
+  first_covering(catalog, offers, symbols, fit)
+    else first_listed(catalog, opener.class, symbols, fit)
+    else first_listed(catalog, closer.class, symbols, fit)
+    else first_covering(catalog, inside, symbols, fit)
 }
 
 // The provider of each strong cluster, if that attracts neutrals, and none for all the others.
@@ -88,7 +120,7 @@ pub spec fn strong_offers<Class: Key + Owned>(
   clusters: [Cluster<Class>],
 ) -> [ProviderId?] {
   clusters.map(cluster => if cluster.role is :strong {
-    if_attracting(catalog, first_listed(catalog, cluster.class, cluster.symbols))
+    if_attracting(catalog, for_strong(catalog, cluster))
   } else {
     none
   })
@@ -98,8 +130,9 @@ pub spec fn first_listed<Class: Key + Owned>(
   catalog: Catalog<Class>,
   class: Class,
   symbols: [Symbol],
+  fit: Fit,
 ) -> ProviderId? {
-  catalog.preferred(class).first_where(provider => catalog.suits(provider, symbols))
+  catalog.preferred(class).first_where(provider => catalog.suits(provider, symbols, fit))
 }
 
 pub spec fn just_before(chosen: [ProviderId?], at: Int) -> ProviderId? {
@@ -125,7 +158,8 @@ pub spec fn first_covering<Class: Key + Owned>(
   catalog: Catalog<Class>,
   offers: [ProviderId?],
   symbols: [Symbol],
+  fit: Fit,
 ) -> ProviderId? {
-  at = try offers.find_where(offer => offer is some(id) and catalog.suits(id, symbols))
+  at = try offers.find_where(offer => offer is some(id) and catalog.suits(id, symbols, fit))
   offers[at]
 }

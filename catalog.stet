@@ -11,6 +11,10 @@ pub data Provider { name: Text, ranges: List<Range>, attracts_neutrals: Bool = t
 // A provider's position in the list that the catalog was made from.
 pub type ProviderId = Size
 
+// How well a provider has to cover a cluster. It may lack ignorable symbols either way, and
+// optional ones if the fit is approximate.
+pub type Fit = full | approximate
+
 // Each Text is the name of the provider that's at fault.
 pub type CatalogError =
   | repeated_provider(Text)
@@ -218,21 +222,43 @@ pub fn Catalog.first_choice(self, class: Class, symbols: [Symbol]) -> ProviderId
 }
 
 // Whether a split may give the symbols to a provider.
-internal fn Catalog.can_take(self, provider: ProviderId, symbols: [Symbol]) -> Bool {
-  claim result == @suits(provider, symbols)
+internal fn Catalog.can_take(self, provider: ProviderId, symbols: [Symbol], fit: Fit) -> Bool {
+  claim result == @suits(provider, symbols, fit)
 
-  symbols.all(symbol => @coverages[provider].has(symbol) or @ignorable.has(symbol))
+  symbols.all(
+    symbol => @coverages[provider].has(symbol)
+      or @ignorable.has(symbol)
+      or (fit is :approximate and @optional.has(symbol))
+  )
 }
 
 // Returns the first of a class's providers that can take the symbols.
-internal fn Catalog.first_taker(self, class: Class, symbols: [Symbol]) -> ProviderId? {
-  claim @is_first_suited(result, class, symbols)
+internal fn Catalog.first_taker(self, class: Class, symbols: [Symbol], fit: Fit) -> ProviderId? {
+  claim @is_first_suited(result, class, symbols, fit)
 
   for provider in @preferred(class) {
-    if @can_take(provider, symbols) { return provider }
+    if @can_take(provider, symbols, fit) { return provider }
   }
 
   none
+}
+
+// Whether an approximate fit is worth trying when a full one has failed.
+internal fn Catalog.may_approximate(self, symbols: [Symbol]) -> Bool {
+  claim result or every symbol in symbols { not @is_optional(symbol) }
+
+  symbols.any(symbol => @optional.has(symbol))
+}
+
+// Whether a provider lacks one of the symbols that's optional.
+internal fn Catalog.approximates(self, provider: ProviderId, symbols: [Symbol]) -> Bool {
+  claim result == @loses_optional(provider, symbols)
+
+  symbols.any(
+    symbol => @optional.has(symbol)
+      and not @ignorable.has(symbol)
+      and not @coverages[provider].has(symbol)
+  )
 }
 
 // The claims are written in terms of these definitions.
@@ -259,9 +285,18 @@ pub spec fn Catalog.is_optional(self, symbol: Symbol) -> Bool {
   @optional.includes(symbol) and not @is_ignorable(symbol)
 }
 
-// The provider lacks only ignorable symbols.
-pub spec fn Catalog.suits(self, provider: ProviderId, symbols: [Symbol]) -> Bool {
-  every symbol in symbols { @includes(provider, symbol) or @is_ignorable(symbol) }
+// The provider lacks only symbols that the fit can do without.
+pub spec fn Catalog.suits(self, provider: ProviderId, symbols: [Symbol], fit: Fit) -> Bool {
+  every symbol in symbols {
+    @includes(provider, symbol)
+      or @is_ignorable(symbol)
+      or (fit is :approximate and @is_optional(symbol))
+  }
+}
+
+pub spec fn Catalog.loses_optional(self, choice: ProviderId?, symbols: [Symbol]) -> Bool {
+  choice is some(provider)
+    and any symbol in symbols { @is_optional(symbol) and not @includes(provider, symbol) }
 }
 
 spec fn is_valid<Class: Key + Owned>(
@@ -317,10 +352,26 @@ pub spec fn Catalog.is_first_suited(
   choice: ProviderId?,
   class: Class,
   symbols: [Symbol],
+  fit: Fit,
 ) -> Bool {
   list = @preferred(class)
-  provider = choice else return every other in list { not @suits(other, symbols) }
-  @suits(provider, symbols) and any rank in 0..list.size {
-    list[rank] == provider and every better in 0..rank { not @suits(list[better], symbols) }
+  provider = choice else return every other in list { not @suits(other, symbols, fit) }
+  @suits(provider, symbols, fit) and any rank in 0..list.size {
+    list[rank] == provider and every better in 0..rank { not @suits(list[better], symbols, fit) }
+  }
+}
+
+// `choice` is the first on the class's list that fits in full. Only if there's no such provider is
+// it the first that fits approximately.
+pub spec fn Catalog.is_best_listed(
+  self,
+  choice: ProviderId?,
+  class: Class,
+  symbols: [Symbol],
+) -> Bool {
+  if @is_first_suited(none, class, symbols, :full) {
+    @is_first_suited(choice, class, symbols, :approximate)
+  } else {
+    @is_first_suited(choice, class, symbols, :full)
   }
 }

@@ -1,8 +1,8 @@
 // Chooses each cluster's provider.
 
 import ./brackets
-import ./candidates { first_listed, just_before, just_outside }
-import ./catalog { Catalog, ProviderId }
+import ./candidates { first_listed, for_strong, just_before, just_outside }
+import ./catalog { Catalog, Fit, ProviderId }
 import ./cluster { Cluster }
 import ./eligibility
 import ./neighbors { Neighbors }
@@ -67,8 +67,7 @@ pub fn choose<Class: Key + Owned>(
         nearest.before[closer],
         outer,
       ]
-      for_both = choose_for_pair(catalog, cluster, clusters[closer], offers)
-        else choose_from_inside(catalog, clusters, anchors, used_at, at, closer)
+      for_both = choose_for_pair(catalog, clusters, anchors, used_at, at, closer, offers)
       if for_both is some(provider) {
         chosen[at] = provider
         chosen[closer] = provider
@@ -78,7 +77,7 @@ pub fn choose<Class: Key + Owned>(
 
     // Joining the text that follows may save a run, and going back to earlier text never does.
     chosen[at] =
-      choose_for_neutral(catalog, cluster, [previous, nearest.after[at], nearest.before[at], outer])
+      choose_alone(catalog, cluster, [previous, nearest.after[at], nearest.before[at], outer])
   }
 
   proof eligibility.follows_from_candidates(catalog, clusters, partners, chosen)
@@ -89,14 +88,10 @@ fn choose_if_strong<Class: Key + Owned>(
   catalog: Catalog<Class>,
   cluster: Cluster<Class>,
 ) -> ProviderId? {
-  claim result
-    == if cluster.role is :strong {
-      first_listed(catalog, cluster.class, cluster.symbols)
-    } else {
-      none
-    }
+  claim result == if cluster.role is :strong { for_strong(catalog, cluster) } else { none }
+  claim if cluster.role is :strong { is_allowed(catalog, cluster, result) }
 
-  if cluster.role is :strong { catalog.first_taker(cluster.class, cluster.symbols) } else { none }
+  if cluster.role is :strong { choose_alone(catalog, cluster, []) } else { none }
 }
 
 // Returns the provider that a cluster offers to its neutral neighbors, given its own.
@@ -105,53 +100,117 @@ fn offer_of<Class: Key + Owned>(catalog: Catalog<Class>, choice: ProviderId?) ->
   if catalog.attracts_neutrals(provider) { provider } else { none }
 }
 
-// Tries the neighbors' providers in order, and then the cluster's own list.
-fn choose_for_neutral<Class: Key + Owned>(
+// Tries a cluster's candidates in full, and then without its optional symbols.
+fn choose_alone<Class: Key + Owned>(
   catalog: Catalog<Class>,
   cluster: Cluster<Class>,
   offers: [ProviderId?],
 ) -> ProviderId? {
   claim result
-    == (candidates.first_covering(catalog, offers, cluster.symbols)
-      else first_listed(catalog, cluster.class, cluster.symbols))
+    == (candidates.first_for_neutral(catalog, cluster, offers, :full)
+      else candidates.first_for_neutral(catalog, cluster, offers, :approximate))
+
+  if first_to_fit(catalog, cluster, offers, :full) is some(provider) { return provider }
+  if not catalog.may_approximate(cluster.symbols) { return none }
+  first_to_fit(catalog, cluster, offers, :approximate)
+}
+
+// Tries the neighbors' providers in order, and then the cluster's own list.
+fn first_to_fit<Class: Key + Owned>(
+  catalog: Catalog<Class>,
+  cluster: Cluster<Class>,
+  offers: [ProviderId?],
+  fit: Fit,
+) -> ProviderId? {
+  claim result == candidates.first_for_neutral(catalog, cluster, offers, fit)
 
   for offer in offers {
-    if offer is some(provider) and catalog.can_take(provider, cluster.symbols) { return provider }
+    if offer is some(provider) and catalog.can_take(provider, cluster.symbols, fit) {
+      return provider
+    }
   }
 
-  catalog.first_taker(cluster.class, cluster.symbols)
+  catalog.first_taker(cluster.class, cluster.symbols, fit)
+}
+
+// Tries a pair's candidates in full, and then without its optional symbols.
+fn choose_for_pair<Class: Key + Owned>(
+  catalog: Catalog<Class>,
+  clusters: [Cluster<Class>],
+  anchors: [ProviderId?],
+  used_at: Map<ProviderId, List<Size>>,
+  opener: Size,
+  closer: Size,
+  offers: [ProviderId?],
+) -> ProviderId? {
+  require opener < closer < clusters.size, anchors.size == clusters.size
+
+  spec inside = anchors[opener..closer]
+  claim if places.are_listed(used_at, anchors, anchors.size) {
+    result
+      == (candidates.first_for_pair(
+        catalog,
+        clusters[opener],
+        clusters[closer],
+        offers,
+        inside,
+        :full,
+      )
+        else candidates.first_for_pair(
+          catalog,
+          clusters[opener],
+          clusters[closer],
+          offers,
+          inside,
+          :approximate,
+        ))
+  }
+
+  in_full = first_to_fit_both(catalog, clusters[opener], clusters[closer], offers, :full)
+    else choose_from_inside(catalog, clusters, anchors, used_at, opener, closer, :full)
+  if in_full is some(provider) { return provider }
+  if not catalog.may_approximate(clusters[opener].symbols)
+      and not catalog.may_approximate(clusters[closer].symbols) {
+    return none
+  }
+
+  first_to_fit_both(catalog, clusters[opener], clusters[closer], offers, :approximate)
+    else choose_from_inside(catalog, clusters, anchors, used_at, opener, closer, :approximate)
 }
 
 // Tries the neighbors' providers in order, and then each bracket's own list. Returns none if none
 // of those covers both brackets.
-fn choose_for_pair<Class: Key + Owned>(
+fn first_to_fit_both<Class: Key + Owned>(
   catalog: Catalog<Class>,
   opener: Cluster<Class>,
   closer: Cluster<Class>,
   offers: [ProviderId?],
+  fit: Fit,
 ) -> ProviderId? {
-  claim if result is some(provider) { suits_both(catalog, provider, opener, closer) }
+  claim if result is some(provider) { suits_both(catalog, provider, opener, closer, fit) }
   claim if catalog.has_all(offers) and result is some(provider) { catalog.has(provider) }
-  claim if offers.size > 0 and can_share(catalog, opener, closer, offers[0]) { result is not none }
+  claim if offers.size > 0 and can_share(catalog, opener, closer, offers[0], fit) {
+    result is not none
+  }
 
   spec both = opener.symbols + closer.symbols
   claim result
-    == (candidates.first_covering(catalog, offers, both)
-      else first_listed(catalog, opener.class, both)
-      else first_listed(catalog, closer.class, both))
+    == (candidates.first_covering(catalog, offers, both, fit)
+      else first_listed(catalog, opener.class, both, fit)
+      else first_listed(catalog, closer.class, both, fit))
 
   for offer in offers {
-    if offer is some(provider) and can_take_both(catalog, provider, opener, closer) {
+    if offer is some(provider) and can_take_both(catalog, provider, opener, closer, fit) {
       return provider
     }
   }
 
   for provider in catalog.preferred(opener.class) {
-    if can_take_both(catalog, provider, opener, closer) { return provider }
+    if can_take_both(catalog, provider, opener, closer, fit) { return provider }
   }
 
   for provider in catalog.preferred(closer.class) {
-    if can_take_both(catalog, provider, opener, closer) { return provider }
+    if can_take_both(catalog, provider, opener, closer, fit) { return provider }
   }
 
   none
@@ -165,31 +224,32 @@ fn choose_from_inside<Class: Key + Owned>(
   used_at: Map<ProviderId, List<Size>>,
   opener: Size,
   closer: Size,
+  fit: Fit,
 ) -> ProviderId? {
   require opener < closer < clusters.size, anchors.size == clusters.size
 
   spec both = clusters[opener].symbols + clusters[closer].symbols
   spec are_listed = places.are_listed(used_at, anchors, anchors.size)
   claim if are_listed {
-    result == candidates.first_covering(catalog, anchors[opener..closer], both)
+    result == candidates.first_covering(catalog, anchors[opener..closer], both, fit)
   }
 
   var first = closer
   for provider, positions in used_at {
     invariant first <= closer
     invariant if are_listed and first < closer {
-      first >= opener and anchors[first] is some(best) and catalog.suits(best, both)
+      first >= opener and anchors[first] is some(best) and catalog.suits(best, both, fit)
     }
 
     invariant if are_listed {
       every i in opener..first {
-        if anchors[i] is some(other) { _rest.has(other) or not catalog.suits(other, both) }
+        if anchors[i] is some(other) { _rest.has(other) or not catalog.suits(other, both, fit) }
       }
     }
 
     if places.next_from(positions, opener) is some(at)
         and at < first
-        and can_take_both(catalog, provider, clusters[opener], clusters[closer]) {
+        and can_take_both(catalog, provider, clusters[opener], clusters[closer], fit) {
       first = at
     }
   }
@@ -202,23 +262,24 @@ fn can_take_both<Class: Key + Owned>(
   provider: ProviderId,
   a: Cluster<Class>,
   b: Cluster<Class>,
+  fit: Fit,
 ) -> Bool {
-  catalog.can_take(provider, a.symbols) and catalog.can_take(provider, b.symbols)
+  catalog.can_take(provider, a.symbols, fit) and catalog.can_take(provider, b.symbols, fit)
 }
 
 // The claims are written in terms of these definitions.
 
-// A strong cluster has its first choice. Any other has a provider that covers it, or has none
-// because none that it prefers does.
+// A strong cluster has the best provider on its list. Any other has one that fits it at least
+// approximately, or has none because none that it prefers does.
 pub spec fn is_allowed<Class: Key + Owned>(
   catalog: Catalog<Class>,
   cluster: Cluster<Class>,
   choice: ProviderId?,
 ) -> Bool {
   if cluster.role is not :strong and choice is some(provider) {
-    catalog.suits(provider, cluster.symbols)
+    catalog.suits(provider, cluster.symbols, :approximate)
   } else {
-    catalog.is_first_suited(choice, cluster.class, cluster.symbols)
+    catalog.is_best_listed(choice, cluster.class, cluster.symbols)
   }
 }
 
@@ -232,7 +293,7 @@ pub spec fn stays<Class: Key + Owned>(
   if cluster.role is :neutral
       and previous is some(provider)
       and catalog.attracts_neutrals(provider)
-      and catalog.suits(provider, cluster.symbols) {
+      and catalog.suits(provider, cluster.symbols, :full) {
     choice == previous
   } else {
     true
@@ -255,6 +316,7 @@ pub spec fn pairs_are_kept<Class: Key + Owned>(
           clusters[at],
           clusters[closer],
           if at > 0 { chosen[at - 1] } else { none },
+          :approximate,
         ) {
       chosen[at] is not none and chosen[closer] == chosen[at]
     }
@@ -267,12 +329,17 @@ pub spec fn can_share<Class: Key + Owned>(
   opener: Cluster<Class>,
   closer: Cluster<Class>,
   previous: ProviderId?,
+  fit: Fit,
 ) -> Bool {
   (previous is some(provider)
       and catalog.attracts_neutrals(provider)
-      and suits_both(catalog, provider, opener, closer))
-    or (any other in catalog.preferred(opener.class) { suits_both(catalog, other, opener, closer) })
-    or (any other in catalog.preferred(closer.class) { suits_both(catalog, other, opener, closer) })
+      and suits_both(catalog, provider, opener, closer, fit))
+    or (any other in catalog.preferred(opener.class) {
+      suits_both(catalog, other, opener, closer, fit)
+    })
+    or (any other in catalog.preferred(closer.class) {
+      suits_both(catalog, other, opener, closer, fit)
+    })
 }
 
 spec fn suits_both<Class: Key + Owned>(
@@ -280,8 +347,9 @@ spec fn suits_both<Class: Key + Owned>(
   provider: ProviderId,
   a: Cluster<Class>,
   b: Cluster<Class>,
+  fit: Fit,
 ) -> Bool {
-  catalog.suits(provider, a.symbols) and catalog.suits(provider, b.symbols)
+  catalog.suits(provider, a.symbols, fit) and catalog.suits(provider, b.symbols, fit)
 }
 
 // What a cluster has been given once `choose` has dealt with those before `end`.
@@ -294,7 +362,7 @@ spec fn settled<Class: Key + Owned>(
   end: Int,
 ) -> ProviderId? {
   cluster = clusters[at]
-  if cluster.role is :strong { return first_listed(catalog, cluster.class, cluster.symbols) }
+  if cluster.role is :strong { return for_strong(catalog, cluster) }
   if partners[at] is some(other)
       and min(at, other) < end
       and candidates.for_pair(

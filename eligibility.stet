@@ -3,7 +3,7 @@
 
 import ./brackets
 import ./candidates
-import ./catalog { Catalog, ProviderId }
+import ./catalog { Catalog, Fit, ProviderId }
 import ./cluster { Cluster }
 import ./neighbors { first_from, last_up_to }
 
@@ -27,7 +27,8 @@ pub spec fn only_eligible_are_used<Class: Key + Owned>(
 }
 
 // If an eligible provider covers both brackets of a pair, they have one provider. If one covers a
-// cluster that has no partner, that doesn't go without.
+// cluster that has no partner, that doesn't go without. The same goes for one that lacks only
+// optional symbols, but those aren't given up if an eligible provider has them.
 pub spec fn none_is_wasted<Class: Key + Owned>(
   catalog: Catalog<Class>,
   clusters: [Cluster<Class>],
@@ -37,10 +38,14 @@ pub spec fn none_is_wasted<Class: Key + Owned>(
   opaque
   every at, cluster in clusters {
     every provider: ProviderId {
-      other = partners[at] else at
-      if cluster.role is not :strong
-          and can_take(catalog, clusters, partners, given, at, other, provider) {
-        given[at] is not none and given[other] == given[at]
+      every fit: Fit {
+        other = partners[at] else at
+        if cluster.role is not :strong
+            and can_take(catalog, clusters, partners, given, at, other, provider, fit) {
+          given[at] is some(taker)
+            and given[other] == taker
+            and catalog.suits(taker, cluster.symbols, fit)
+        }
       }
     }
   }
@@ -59,7 +64,7 @@ pub spec fn neighbors_come_first<Class: Key + Owned>(
     every provider: ProviderId {
       other = partners[at] else at
       if cluster.role is not :strong
-          and can_take(catalog, clusters, partners, given, at, other, provider)
+          and can_take(catalog, clusters, partners, given, at, other, provider, :full)
           and is_neighbor(catalog, clusters, partners, given, at, other, provider) {
         given[at] is some(taker)
           and is_neighbor(catalog, clusters, partners, given, at, other, taker)
@@ -76,10 +81,11 @@ spec fn can_take<Class: Key + Owned>(
   at: Int,
   other: Int,
   provider: ProviderId,
+  fit: Fit,
 ) -> Bool {
   is_eligible(catalog, clusters, partners, given, at, other, provider)
-    and catalog.suits(provider, clusters[at].symbols)
-    and catalog.suits(provider, clusters[other].symbols)
+    and catalog.suits(provider, clusters[at].symbols, fit)
+    and catalog.suits(provider, clusters[other].symbols, fit)
 }
 
 // `other` is the cluster's partner, or the cluster itself if it has none.

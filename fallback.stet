@@ -12,6 +12,8 @@ import ./coverage
 import ./eligibility
 import ./runs
 
+pub type Fit = catalogs.Fit
+
 pub type Symbol = coverage.Symbol
 pub type Range = coverage.Range
 pub type Provider = catalogs.Provider
@@ -23,8 +25,9 @@ pub type Role = clustering.Role
 pub type Run = runs.Run
 
 // `uncovered` has the position of each cluster that got no provider, in order. Those clusters are
-// in `runs` too, so that the runs have no gaps.
-pub data Split { runs: List<Run>, uncovered: List<Size> }
+// in `runs` too, so that the runs have no gaps. `approximate` has the position of each cluster
+// whose provider lacks one of its optional symbols, in order.
+pub data Split { runs: List<Run>, uncovered: List<Size>, approximate: List<Size> = [] }
 
 // Gives each cluster to a provider, and groups the clusters into runs.
 pub fn split<Class: Key + Owned>(catalog: Catalog<Class>, clusters: [Cluster<Class>]) -> Split {
@@ -33,25 +36,26 @@ pub fn split<Class: Key + Owned>(catalog: Catalog<Class>, clusters: [Cluster<Cla
   claim runs.cover_exactly(result.runs, clusters.size)
   claim runs.neighbors_differ(result.runs)
 
-  // A strong cluster goes to the first preferred provider that covers all of it.
+  // A strong cluster goes to the first preferred provider that covers all of it, or else to the
+  // first that lacks only optional symbols.
   claim every run in result.runs {
     every at in run.start..run.end {
       if clusters[at].role is :strong {
-        catalog.is_first_suited(run.provider, clusters[at].class, clusters[at].symbols)
+        catalog.is_best_listed(run.provider, clusters[at].class, clusters[at].symbols)
       }
     }
   }
 
-  // No provider is given a symbol that it lacks.
+  // No provider is given a symbol that it lacks, unless that's ignorable or optional.
   claim every run in result.runs {
     if run.provider is some(provider) {
-      every at in run.start..run.end { catalog.suits(provider, clusters[at].symbols) }
+      every at in run.start..run.end { catalog.suits(provider, clusters[at].symbols, :approximate) }
     }
   }
 
   // No cluster goes without if one of its preferred providers covers it.
   claim every at in result.uncovered {
-    at < clusters.size and catalog.is_first_suited(none, clusters[at].class, clusters[at].symbols)
+    at < clusters.size and catalog.is_best_listed(none, clusters[at].class, clusters[at].symbols)
   }
 
   // A neutral cluster doesn't end a run whose provider covers it and attracts neutrals.
@@ -59,7 +63,7 @@ pub fn split<Class: Key + Owned>(catalog: Catalog<Class>, clusters: [Cluster<Cla
     if run.provider is some(provider)
         and clusters.get(run.end) is some(next)
         and next.role is :neutral {
-      not (catalog.attracts_neutrals(provider) and catalog.suits(provider, next.symbols))
+      not (catalog.attracts_neutrals(provider) and catalog.suits(provider, next.symbols, :full))
     }
   }
 
@@ -69,7 +73,7 @@ pub fn split<Class: Key + Owned>(catalog: Catalog<Class>, clusters: [Cluster<Cla
     every at in run.start..run.end {
       if partners[at] is some(closer)
           and closer > at
-          and choice.can_share(catalog, clusters[at], clusters[closer], none) {
+          and choice.can_share(catalog, clusters[at], clusters[closer], none, :approximate) {
         run.provider is not none and every other in result.runs {
           if other.start <= closer < other.end { other.provider == run.provider }
         }
@@ -96,8 +100,21 @@ pub fn split<Class: Key + Owned>(catalog: Catalog<Class>, clusters: [Cluster<Cla
     every at in run.start..run.end { result.uncovered.has(at) == (run.provider is none) }
   }
 
+  // So are exactly the clusters that lose an optional symbol.
+  claim is_rising(result.approximate)
+  claim every at in result.approximate { at < clusters.size }
+  claim every run in result.runs {
+    every at in run.start..run.end {
+      result.approximate.has(at) == catalog.loses_optional(run.provider, clusters[at].symbols)
+    }
+  }
+
   chosen = choice.choose(catalog, clusters)
-  Split { runs: runs.group(chosen), uncovered: positions_of_uncovered(chosen) }
+  Split {
+    runs: runs.group(chosen),
+    uncovered: positions_of_uncovered(chosen),
+    approximate: positions_of_approximate(catalog, clusters, chosen),
+  }
 }
 
 fn positions_of_uncovered(chosen: [ProviderId?]) -> List<Size> {
@@ -107,6 +124,27 @@ fn positions_of_uncovered(chosen: [ProviderId?]) -> List<Size> {
   var positions = List<Size>()
   for at, provider in chosen {
     if provider is none { positions.push(at) }
+  }
+
+  positions
+}
+
+fn positions_of_approximate<Class: Key + Owned>(
+  catalog: Catalog<Class>,
+  clusters: [Cluster<Class>],
+  chosen: [ProviderId?],
+) -> List<Size> {
+  claim is_rising(result)
+  claim every at: Size {
+    result.has(at)
+      == (at < clusters.size and catalog.loses_optional(chosen[at], clusters[at].symbols))
+  }
+
+  var positions = List<Size>()
+  for at, cluster in clusters {
+    if chosen[at] is some(provider) and catalog.approximates(provider, cluster.symbols) {
+      positions.push(at)
+    }
   }
 
   positions

@@ -18,8 +18,13 @@ pub data TextRun { text: Str, start: Size, provider: ProviderId? }
 // A character as a person sees it, and its byte offset in the whole text.
 pub data Grapheme { text: Str, start: Size }
 
-// The graphemes in `uncovered` are in `runs` too, so that the runs have no gaps.
-pub data TextSplit { runs: List<TextRun>, uncovered: List<Grapheme> }
+// The graphemes in `uncovered` are in `runs` too, so that the runs have no gaps. Those in
+// `approximate` have a provider that lacks one of their optional code points.
+pub data TextSplit {
+  runs: List<TextRun>,
+  uncovered: List<Grapheme>,
+  approximate: List<Grapheme> = [],
+}
 
 // Gives each grapheme to a provider, and groups the graphemes into runs.
 pub fn split_text(catalog: Catalog<TextClass>, text: Str) -> TextSplit {
@@ -63,7 +68,27 @@ pub fn split_text(catalog: Catalog<TextClass>, text: Str) -> TextSplit {
 
   // No grapheme is reported if one of its preferred providers covers it.
   claim every missing in result.uncovered {
-    catalog.is_first_suited(none, classify.class_of(missing.text), code_points(missing.text))
+    catalog.is_best_listed(none, classify.class_of(missing.text), code_points(missing.text))
+  }
+
+  // Exactly the graphemes that lose an optional code point are approximate, in order and once each.
+  claim every i in 1..result.approximate.size {
+    result.approximate[i - 1].start < result.approximate[i].start
+  }
+
+  claim every inexact in result.approximate {
+    any i in 0..count {
+      inexact.start == starts[i] and inexact.text == grapheme_at(text, starts, i)
+    }
+  }
+
+  claim every run in result.runs {
+    every i in 0..count {
+      if run.includes(starts[i]) {
+        catalog.loses_optional(run.provider, code_points(grapheme_at(text, starts, i)))
+          == any inexact in result.approximate { inexact.start == starts[i] }
+      }
+    }
   }
 
   // The runs are those of `split`, so its rules for neutral clusters and brackets hold here too.
@@ -79,6 +104,7 @@ pub fn split_text(catalog: Catalog<TextClass>, text: Str) -> TextSplit {
   split = fallback.split(catalog, graphemes.clusters_of(text, offsets, symbols))
   runs = runs_in_bytes(split.runs, text, offsets)
   uncovered = graphemes_at(split.uncovered, text, offsets)
+  approximate = graphemes_at(split.approximate, text, offsets)
   prove every n, run in runs {
     every i in 0..count {
       run.includes(offsets[i]) == (split.runs[n].start <= i < split.runs[n].end)
@@ -89,7 +115,11 @@ pub fn split_text(catalog: Catalog<TextClass>, text: Str) -> TextSplit {
     split.uncovered.has(i) == any missing in uncovered { missing.start == offsets[i] }
   }
 
-  TextSplit { runs, uncovered }
+  prove every i in 0..count {
+    split.approximate.has(i) == any inexact in approximate { inexact.start == offsets[i] }
+  }
+
+  TextSplit { runs, uncovered, approximate }
 }
 
 fn runs_in_bytes(runs: [Run], text: Str, offsets: [Size]) -> List<TextRun> {
@@ -131,16 +161,16 @@ spec fn spell_out(runs: [TextRun], text: Str) -> Bool {
     and every i in 1..runs.size { runs[i].start == runs[i - 1].end() }
 }
 
-// The provider has all of the grapheme's code points. It's the first preferred one that does if the
-// grapheme is an emoji or has a script, unless it's a bracket.
+// The provider has all of the grapheme's code points that aren't ignorable or optional. It's the
+// best on the list if the grapheme is an emoji or has a script, unless it's a bracket.
 spec fn is_allowed(catalog: Catalog<TextClass>, grapheme: Str, choice: ProviderId?) -> Bool {
   symbols = code_points(grapheme)
   class = classify.class_of(grapheme)
   first = symbols.first() else return false
   if choice is some(provider) and (class == :script(:common) or classify.is_bracket(first)) {
-    catalog.suits(provider, symbols)
+    catalog.suits(provider, symbols, :approximate)
   } else {
-    catalog.is_first_suited(choice, class, symbols)
+    catalog.is_best_listed(choice, class, symbols)
   }
 }
 

@@ -26,21 +26,25 @@ pub proof fn follows_from_candidates<Class: Key + Owned>(
 
   prove every at in 0..clusters.size {
     every provider: ProviderId {
-      other = partners[at] else at
-      if clusters[at].role is not :strong
-          and can_take(catalog, clusters, partners, given, at, other, provider) {
-        given[at] is not none and given[other] == given[at]
+      every fit: Fit {
+        other = partners[at] else at
+        if clusters[at].role is not :strong
+            and can_take(catalog, clusters, partners, given, at, other, provider, fit) {
+          given[at] is some(taker)
+            and given[other] == taker
+            and catalog.suits(taker, clusters[at].symbols, fit)
+        }
       }
     }
   } by {
-    eligible_is_tried(catalog, clusters, partners, given, at, provider)
+    eligible_is_tried(catalog, clusters, partners, given, at, provider, fit)
   }
 
   prove every at in 0..clusters.size {
     every provider: ProviderId {
       other = partners[at] else at
       if clusters[at].role is not :strong
-          and can_take(catalog, clusters, partners, given, at, other, provider)
+          and can_take(catalog, clusters, partners, given, at, other, provider, :full)
           and is_neighbor(catalog, clusters, partners, given, at, other, provider) {
         given[at] is some(taker)
           and is_neighbor(catalog, clusters, partners, given, at, other, taker)
@@ -78,6 +82,7 @@ proof fn eligible_is_tried<Class: Key + Owned>(
   given: [ProviderId?],
   at: Int,
   provider: ProviderId,
+  fit: Fit,
 ) {
   require given.size == clusters.size, brackets.are_pairs(clusters, partners)
   require candidates.are_followed(catalog, clusters, partners, given)
@@ -85,12 +90,14 @@ proof fn eligible_is_tried<Class: Key + Owned>(
 
   spec other = partners[at] else at
   claim if clusters[at].role is not :strong
-      and can_take(catalog, clusters, partners, given, at, other, provider) {
-    given[at] is not none and given[other] == given[at]
+      and can_take(catalog, clusters, partners, given, at, other, provider, fit) {
+    given[at] is some(taker)
+      and given[other] == taker
+      and catalog.suits(taker, clusters[at].symbols, fit)
   }
 
   if clusters[at].role is not :strong
-      and can_take(catalog, clusters, partners, given, at, other, provider) {
+      and can_take(catalog, clusters, partners, given, at, other, provider, fit) {
     strong_neighbors_are_nearest(catalog, clusters, given, at, provider)
     strong_neighbors_are_nearest(catalog, clusters, given, other, provider)
     offers_between(catalog, clusters, given, at, other, provider)
@@ -99,7 +106,7 @@ proof fn eligible_is_tried<Class: Key + Owned>(
     previous = candidates.just_before(given, opener)
     outer = candidates.just_outside(partners, given, opener)
     if partners[at] is not none {
-      prove catalog.suits(provider, clusters[opener].symbols + clusters[closer].symbols)
+      prove catalog.suits(provider, clusters[opener].symbols + clusters[closer].symbols, fit)
       prove candidates.for_pair(catalog, clusters, opener, closer, previous, outer) is not none
     }
   }
@@ -119,20 +126,20 @@ proof fn neighbor_is_first<Class: Key + Owned>(
 
   spec other = partners[at] else at
   spec is_offered = clusters[at].role is not :strong
-    and can_take(catalog, clusters, partners, given, at, other, provider)
+    and can_take(catalog, clusters, partners, given, at, other, provider, :full)
     and is_neighbor(catalog, clusters, partners, given, at, other, provider)
   claim if is_offered {
     given[at] is some(taker) and is_neighbor(catalog, clusters, partners, given, at, other, taker)
   }
 
-  eligible_is_tried(catalog, clusters, partners, given, at, provider)
+  eligible_is_tried(catalog, clusters, partners, given, at, provider, :full)
   if is_offered and given[at] is some(taker) {
     strong_neighbors_are_nearest(catalog, clusters, given, at, provider)
     strong_neighbors_are_nearest(catalog, clusters, given, other, provider)
     strong_neighbors_are_nearest(catalog, clusters, given, at, taker)
     strong_neighbors_are_nearest(catalog, clusters, given, other, taker)
     both = clusters[min(at, other)].symbols + clusters[max(at, other)].symbols
-    prove catalog.suits(provider, both)
+    prove catalog.suits(provider, both, :full)
   }
 }
 
@@ -142,9 +149,7 @@ spec fn strong_are_settled<Class: Key + Owned>(
   given: [ProviderId?],
 ) -> Bool {
   every at, cluster in clusters {
-    if cluster.role is :strong {
-      given[at] == candidates.first_listed(catalog, cluster.class, cluster.symbols)
-    }
+    if cluster.role is :strong { given[at] == candidates.for_strong(catalog, cluster) }
   }
 }
 

@@ -16,6 +16,8 @@ pub data World {
   lists: List<List<Size>>,
   last_resort: List<Size>,
   pieces: List<Piece>,
+  ignorable: List<Range> = [],
+  optional: List<Range> = [],
 }
 
 test "the package agrees with the model" {
@@ -28,6 +30,13 @@ test "the package agrees with the model" {
 test "the package agrees with the model where brackets depend on the text inside" {
   for seed in 0..20_000 {
     world = bracketed_world(seed)
+    expect (seed, actual(world)) == (seed, world.expected())
+  }
+}
+
+test "the package agrees with the model when symbols are ignorable or optional" {
+  for seed in 0..20_000 {
+    world = world_with_sets(seed)
     expect (seed, actual(world)) == (seed, world.expected())
   }
 }
@@ -49,7 +58,13 @@ test "a pair isn't split if either bracket's provider covers both" {
 fn actual(world: World) -> Split {
   var preferences = Map<Int, List<Text>>()
   for class, list in world.lists { preferences[class] = list.map(id => "{id}") }
-  catalog = Catalog.new(world.providers, preferences, world.last_resort.map(id => "{id}"))
+  catalog = Catalog.new(
+    world.providers,
+    preferences,
+    world.last_resort.map(id => "{id}"),
+    world.ignorable,
+    world.optional,
+  )
 
   var clusters = List<Cluster<Int>>()
   for piece in world.pieces {
@@ -88,16 +103,17 @@ pub fn World.expected(self) -> Split {
     chosen.push(promised.get(at) else @first_covering(neighbors + @preferred(at), [at]))
   }
 
-  var runs = List<Run>(), uncovered = List<Size>(), start = 0
+  var runs = List<Run>(), uncovered = List<Size>(), approximate = List<Size>(), start = 0
   for at, provider in chosen {
     if provider is none { uncovered.push(at) }
+    if provider is some(id) and not @lacking(id, [at]).is_empty() { approximate.push(at) }
     if at + 1 == chosen.size or chosen[at + 1] != provider {
       runs.push(Run { start, end: at + 1, provider })
       start = at + 1
     }
   }
 
-  Split { runs, uncovered }
+  Split { runs, uncovered, approximate }
 }
 
 fn known(ids: [Size?]) -> List<Size> { ids.filter_map(id => id) }
@@ -112,13 +128,20 @@ fn World.preferred(self, at: Int) -> List<Size> {
 }
 
 fn World.first_covering(self, ids: [Size], positions: [Int]) -> Size? {
-  symbols = positions.flat_map(at => @pieces[at].symbols)
-  for id in ids {
-    ranges = @providers[id].ranges
-    if symbols.all(symbol => ranges.any(range => range.first <= symbol <= range.last)) { return id }
-  }
+  ids.first_where(id => @lacking(id, positions).is_empty())
+    else ids.first_where(id => @lacking(id, positions).all(symbol => is_in(@optional, symbol)))
+}
 
-  none
+// The symbols that count against a provider.
+fn World.lacking(self, id: Size, positions: [Int]) -> List<Symbol> {
+  symbols = positions.flat_map(at => @pieces[at].symbols)
+  symbols.filter(
+    symbol => not is_in(@providers[id].ranges, symbol) and not is_in(@ignorable, symbol)
+  )
+}
+
+fn is_in(ranges: [Range], symbol: Symbol) -> Bool {
+  ranges.any(range => range.first <= symbol <= range.last)
 }
 
 fn World.strong_provider(self, at: Int) -> Size? {
@@ -192,6 +215,19 @@ fn bracketed_world(seed: Int) -> World {
     } else {
       world.lists.size
     }
+  }
+
+  world
+}
+
+// The sets may be empty, and may overlap.
+fn world_with_sets(seed: Int) -> World {
+  var world = if seed % 2 == 0 { random_world(seed) } else { bracketed_world(seed) }
+  var rng = random.new(~u64(seed))
+  for symbol in 0..symbol_count {
+    only = Range { first: Symbol(symbol), last: Symbol(symbol) }
+    if rng.below(5) == 0 { world.ignorable.push(only) }
+    if rng.below(3) == 0 { world.optional.push(only) }
   }
 
   world

@@ -46,3 +46,25 @@ test "the rest of a cluster still has to be covered" {
   found = split([cluster(:strong, [9, 8]), cluster(:strong, [4, 8])])
   expect given(found) == [b, none]
 }
+
+test "a list that has an optional symbol beats a neighbor that lacks it" {
+  found = split([cluster(:strong, [1, 8]), cluster(:neutral, [2, 9])])
+  expect given(found) == [a, b] and found.approximate == []
+}
+
+test "an approximate cluster is reported, and serves as a neighbor" {
+  found =
+    split([cluster(:neutral, [2], class: 1), cluster(:strong, [1, 9, 9]), cluster(:strong, [4, 9])])
+  expect given(found) == [a, a, none]
+  expect found.approximate == [1] and found.uncovered == [2]
+}
+
+test "a pair does without an optional symbol before it's split" {
+  found = split([cluster(:open(2), [2, 9]), cluster(:strong, [1]), cluster(:close(2), [3])])
+  expect given(found) == [a, a, a] and found.approximate == [0]
+}
+
+test "a pair keeps an optional symbol if a candidate covers both brackets in full" {
+  found = split([cluster(:open(2), [2]), cluster(:strong, [1]), cluster(:close(2), [2, 9])])
+  expect given(found) == [b, a, b] and found.approximate == []
+}
