@@ -15,7 +15,7 @@ type Unclosed { openers: List<Opener> = [], counts: Map<Symbol, Int> = Map() }
 // A closing bracket pairs with the latest one of its kind that's still open, and any that were
 // opened since then stay unpaired. That's rule BD16 of Unicode's bidirectional algorithm, without
 // its limit on depth.
-pub fn partners<Class>(clusters: [Cluster<Class>]) -> List<Size?> {
+pub fn partners<Class>(clusters: [read Cluster<Class>]) -> List<Size?> {
   claim never panics
   claim terminates
   claim are_pairs(clusters, result)
@@ -120,7 +120,7 @@ fn Unclosed.close(edit self, kind: Symbol) -> Size? {
 // The claims are written in terms of these definitions.
 
 // Partners point to each other, and are an opening bracket and then a closing one of its kind.
-pub spec fn are_pairs<Class>(clusters: [Cluster<Class>], found: [Size?]) -> Bool {
+pub spec fn are_pairs<Class>(clusters: [read Cluster<Class>], found: [Size?]) -> Bool {
   found.size == clusters.size and every at in 0..found.size {
     if found[at] is some(other) {
       other < found.size
@@ -153,7 +153,11 @@ spec fn do_match(first: Role, second: Role) -> Bool {
 // Each closing bracket before `end` has the latest of its kind that's still open as its partner,
 // and only goes without if there's no such bracket. Along with `are_pairs`, this allows just one
 // answer.
-spec fn closers_take_latest<Class>(clusters: [Cluster<Class>], found: [Size?], end: Int) -> Bool {
+spec fn closers_take_latest<Class>(
+  clusters: [read Cluster<Class>],
+  found: [Size?],
+  end: Int,
+) -> Bool {
   every closer in 0..end {
     if clusters[closer].role is :close(kind) {
       (if found[closer] is some(opener) { is_still_open(found, opener, closer) } else { true })
@@ -181,7 +185,7 @@ spec fn are_counted(openers: [Opener], counts: Map<Symbol, Int>) -> Bool {
 
 // The unclosed brackets are in order, are before `end`, and have no partners yet.
 spec fn are_waiting<Class>(
-  clusters: [Cluster<Class>],
+  clusters: [read Cluster<Class>],
   found: [Size?],
   unclosed: [Opener],
   end: Int,

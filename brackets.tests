@@ -11,7 +11,10 @@ fn cluster_of(byte: u8) -> Cluster<Int> {
 
 fn pairs_in(text: Str) -> List<(Int, Int)> {
   var pairs = List<(Int, Int)>()
-  for at, partner in partners(text.bytes.map(byte => cluster_of(byte))) {
+  clusters = text.bytes.map(byte => cluster_of(byte))
+  var borrowed = List<read Cluster<Int>>()
+  for cluster in clusters { borrowed.push(cluster) }
+  for at, partner in partners(borrowed) {
     if partner is some(closer) and closer > at { pairs.push((at, closer)) }
   }
 

@@ -11,7 +11,7 @@ import ./neighbors { first_from, last_up_to }
 // optional symbols, or else none.
 pub spec fn are_followed<Class: Key + Owned>(
   catalog: Catalog<Class>,
-  clusters: [Cluster<Class>],
+  clusters: [read Cluster<Class>],
   partners: [Size?],
   chosen: [ProviderId?],
 ) -> Bool {
@@ -51,7 +51,7 @@ pub spec fn for_strong<Class: Key + Owned>(
 
 pub spec fn for_neutral<Class: Key + Owned>(
   catalog: Catalog<Class>,
-  clusters: [Cluster<Class>],
+  clusters: [read Cluster<Class>],
   at: Int,
   previous: ProviderId?,
   outer: ProviderId?,
@@ -79,7 +79,7 @@ pub spec fn first_for_neutral<Class: Key + Owned>(
 
 pub spec fn for_pair<Class: Key + Owned>(
   catalog: Catalog<Class>,
-  clusters: [Cluster<Class>],
+  clusters: [read Cluster<Class>],
   opener: Int,
   closer: Int,
   previous: ProviderId?,
@@ -117,7 +117,7 @@ pub spec fn first_for_pair<Class: Key + Owned>(
 // The provider of each strong cluster, if that attracts neutrals, and none for all the others.
 pub spec fn strong_offers<Class: Key + Owned>(
   catalog: Catalog<Class>,
-  clusters: [Cluster<Class>],
+  clusters: [read Cluster<Class>],
 ) -> [ProviderId?] {
   clusters.map(cluster => if cluster.role is :strong {
     if_attracting(catalog, for_strong(catalog, cluster))

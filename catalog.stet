@@ -261,6 +261,13 @@ internal fn Catalog.approximates(self, provider: ProviderId, symbols: [Symbol]) 
   )
 }
 
+// Whether the symbols make a blank cluster.
+internal fn Catalog.ignores_all(self, symbols: [Symbol]) -> Bool {
+  claim result == @is_blank(symbols)
+
+  not symbols.is_empty() and symbols.all(symbol => @ignorable.has(symbol))
+}
+
 // The claims are written in terms of these definitions.
 
 pub spec fn Catalog.has(self, provider: ProviderId) -> Bool { provider < @names.size }
@@ -283,6 +290,10 @@ pub spec fn Catalog.is_ignorable(self, symbol: Symbol) -> Bool { @ignorable.incl
 
 pub spec fn Catalog.is_optional(self, symbol: Symbol) -> Bool {
   @optional.includes(symbol) and not @is_ignorable(symbol)
+}
+
+pub spec fn Catalog.is_blank(self, symbols: [Symbol]) -> Bool {
+  symbols.size > 0 and every symbol in symbols { @is_ignorable(symbol) }
 }
 
 // The provider lacks only symbols that the fit can do without.

@@ -11,7 +11,7 @@ import ./places
 // Returns each cluster's provider, or none for one that nobody covers.
 pub fn choose<Class: Key + Owned>(
   catalog: Catalog<Class>,
-  clusters: [Cluster<Class>],
+  clusters: [read Cluster<Class>],
 ) -> List<ProviderId?> {
   claim never panics
   claim result.size == clusters.size
@@ -136,7 +136,7 @@ fn first_to_fit<Class: Key + Owned>(
 // Tries a pair's candidates in full, and then without its optional symbols.
 fn choose_for_pair<Class: Key + Owned>(
   catalog: Catalog<Class>,
-  clusters: [Cluster<Class>],
+  clusters: [read Cluster<Class>],
   anchors: [ProviderId?],
   used_at: Map<ProviderId, List<Size>>,
   opener: Size,
@@ -219,7 +219,7 @@ fn first_to_fit_both<Class: Key + Owned>(
 // Returns the provider of the first strong cluster inside a pair that covers both brackets.
 fn choose_from_inside<Class: Key + Owned>(
   catalog: Catalog<Class>,
-  clusters: [Cluster<Class>],
+  clusters: [read Cluster<Class>],
   anchors: [ProviderId?],
   used_at: Map<ProviderId, List<Size>>,
   opener: Size,
@@ -303,7 +303,7 @@ pub spec fn stays<Class: Key + Owned>(
 // Each pair that opens before `end` has one provider, if it can share one.
 pub spec fn pairs_are_kept<Class: Key + Owned>(
   catalog: Catalog<Class>,
-  clusters: [Cluster<Class>],
+  clusters: [read Cluster<Class>],
   partners: [Size?],
   chosen: [ProviderId?],
   end: Int,
@@ -355,7 +355,7 @@ spec fn suits_both<Class: Key + Owned>(
 // What a cluster has been given once `choose` has dealt with those before `end`.
 spec fn settled<Class: Key + Owned>(
   catalog: Catalog<Class>,
-  clusters: [Cluster<Class>],
+  clusters: [read Cluster<Class>],
   partners: [Size?],
   chosen: [ProviderId?],
   at: Int,

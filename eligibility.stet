@@ -13,7 +13,7 @@ part proofs/eligibility
 // alone too, since it's treated as neutral if its pair has to be split.
 pub spec fn only_eligible_are_used<Class: Key + Owned>(
   catalog: Catalog<Class>,
-  clusters: [Cluster<Class>],
+  clusters: [read Cluster<Class>],
   partners: [Size?],
   given: [ProviderId?],
 ) -> Bool {
@@ -31,7 +31,7 @@ pub spec fn only_eligible_are_used<Class: Key + Owned>(
 // optional symbols, but those aren't given up if an eligible provider has them.
 pub spec fn none_is_wasted<Class: Key + Owned>(
   catalog: Catalog<Class>,
-  clusters: [Cluster<Class>],
+  clusters: [read Cluster<Class>],
   partners: [Size?],
   given: [ProviderId?],
 ) -> Bool {
@@ -55,7 +55,7 @@ pub spec fn none_is_wasted<Class: Key + Owned>(
 // So no list brings in another provider for it.
 pub spec fn neighbors_come_first<Class: Key + Owned>(
   catalog: Catalog<Class>,
-  clusters: [Cluster<Class>],
+  clusters: [read Cluster<Class>],
   partners: [Size?],
   given: [ProviderId?],
 ) -> Bool {
@@ -75,7 +75,7 @@ pub spec fn neighbors_come_first<Class: Key + Owned>(
 
 spec fn can_take<Class: Key + Owned>(
   catalog: Catalog<Class>,
-  clusters: [Cluster<Class>],
+  clusters: [read Cluster<Class>],
   partners: [Size?],
   given: [ProviderId?],
   at: Int,
@@ -91,7 +91,7 @@ spec fn can_take<Class: Key + Owned>(
 // `other` is the cluster's partner, or the cluster itself if it has none.
 spec fn is_eligible<Class: Key + Owned>(
   catalog: Catalog<Class>,
-  clusters: [Cluster<Class>],
+  clusters: [read Cluster<Class>],
   partners: [Size?],
   given: [ProviderId?],
   at: Int,
@@ -106,7 +106,7 @@ spec fn is_eligible<Class: Key + Owned>(
 
 // The provider has a strong cluster between the two positions.
 spec fn is_between<Class>(
-  clusters: [Cluster<Class>],
+  clusters: [read Cluster<Class>],
   given: [ProviderId?],
   at: Int,
   other: Int,
@@ -121,7 +121,7 @@ spec fn is_between<Class>(
 // Only a provider that attracts neutrals counts as a neighbor.
 spec fn is_neighbor<Class: Key + Owned>(
   catalog: Catalog<Class>,
-  clusters: [Cluster<Class>],
+  clusters: [read Cluster<Class>],
   partners: [Size?],
   given: [ProviderId?],
   at: Int,
@@ -140,7 +140,7 @@ spec fn is_neighbor<Class: Key + Owned>(
 // The provider has a strong cluster, and no strong one between that and `at` attracts neutrals.
 spec fn is_strong_neighbor<Class: Key + Owned>(
   catalog: Catalog<Class>,
-  clusters: [Cluster<Class>],
+  clusters: [read Cluster<Class>],
   given: [ProviderId?],
   at: Int,
   provider: ProviderId,

@@ -3,6 +3,7 @@
 
 pub module
 
+import ./blanks
 import ./brackets
 import ./candidates
 import ./catalog as catalogs
@@ -40,7 +41,7 @@ pub fn split<Class: Key + Owned>(catalog: Catalog<Class>, clusters: [Cluster<Cla
   // first that lacks only optional symbols.
   claim every run in result.runs {
     every at in run.start..run.end {
-      if clusters[at].role is :strong {
+      if clusters[at].role is :strong and not catalog.is_blank(clusters[at].symbols) {
         catalog.is_best_listed(run.provider, clusters[at].class, clusters[at].symbols)
       }
     }
@@ -58,40 +59,39 @@ pub fn split<Class: Key + Owned>(catalog: Catalog<Class>, clusters: [Cluster<Cla
     at < clusters.size and catalog.is_best_listed(none, clusters[at].class, clusters[at].symbols)
   }
 
-  // A neutral cluster doesn't end a run whose provider covers it and attracts neutrals.
+  // A neutral cluster doesn't end a run whose provider covers it and attracts neutrals, unless all
+  // of the run is blank.
   claim every run in result.runs {
     if run.provider is some(provider)
         and clusters.get(run.end) is some(next)
-        and next.role is :neutral {
+        and next.role is :neutral
+        and (any at in run.start..run.end { not catalog.is_blank(clusters[at].symbols) }) {
       not (catalog.attracts_neutrals(provider) and catalog.suits(provider, next.symbols, :full))
     }
   }
 
-  // Paired brackets have one provider, if one that either of them prefers covers both.
-  spec partners = brackets.partners(clusters)
-  claim every run in result.runs {
-    every at in run.start..run.end {
-      if partners[at] is some(closer)
-          and closer > at
-          and choice.can_share(catalog, clusters[at], clusters[closer], none, :approximate) {
-        run.provider is not none and every other in result.runs {
-          if other.start <= closer < other.end { other.provider == run.provider }
-        }
-      }
-    }
-  }
-
-  // Every cluster goes to the first of its candidates that covers it.
+  // A blank cluster follows the one before it, or else the next that isn't blank, or else its list.
   spec given = runs.providers_of(result.runs)
   claim given.size == clusters.size and runs.agree(result.runs, given)
-  claim candidates.are_followed(catalog, clusters, partners, given)
+  claim blanks.are_filled_in(catalog, clusters, given)
+
+  // The rules for neighbors and pairs are about the other clusters, as if there were no blank ones.
+  spec rest = blanks.leave_out(catalog, clusters)
+  spec given_to_rest = rest.positions.map(at => given[at])
+
+  // Paired brackets have one provider, if one that either of them prefers covers both.
+  spec partners = brackets.partners(rest.clusters)
+  claim choice.pairs_are_kept(catalog, rest.clusters, partners, given_to_rest, rest.clusters.size)
+
+  // Every cluster goes to the first of its candidates that covers it.
+  claim candidates.are_followed(catalog, rest.clusters, partners, given_to_rest)
 
   // Neutral clusters and brackets only go to preferred providers, and to neighbors and text inside
   // the pair that attract them. A pair stays together if any of those covers both brackets.
-  claim if brackets.partners(clusters) returns pairs {
-    eligibility.only_eligible_are_used(catalog, clusters, pairs, given)
-      and eligibility.none_is_wasted(catalog, clusters, pairs, given)
-      and eligibility.neighbors_come_first(catalog, clusters, pairs, given)
+  claim if brackets.partners(rest.clusters) returns pairs {
+    eligibility.only_eligible_are_used(catalog, rest.clusters, pairs, given_to_rest)
+      and eligibility.none_is_wasted(catalog, rest.clusters, pairs, given_to_rest)
+      and eligibility.neighbors_come_first(catalog, rest.clusters, pairs, given_to_rest)
   }
 
   // Exactly the clusters with no provider are reported, in order and once each.
@@ -109,7 +109,9 @@ pub fn split<Class: Key + Owned>(catalog: Catalog<Class>, clusters: [Cluster<Cla
     }
   }
 
-  chosen = choice.choose(catalog, clusters)
+  others = blanks.leave_out(catalog, clusters)
+  for_others = choice.choose(catalog, others.clusters)
+  chosen = blanks.fill_in(catalog, clusters, others.positions, for_others)
   Split {
     runs: runs.group(chosen),
     uncovered: positions_of_uncovered(chosen),

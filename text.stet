@@ -162,12 +162,13 @@ spec fn spell_out(runs: [TextRun], text: Str) -> Bool {
 }
 
 // The provider has all of the grapheme's code points that aren't ignorable or optional. It's the
-// best on the list if the grapheme is an emoji or has a script, unless it's a bracket.
+// best on the list if the grapheme is an emoji or has a script, unless it's a bracket or is blank.
 spec fn is_allowed(catalog: Catalog<TextClass>, grapheme: Str, choice: ProviderId?) -> Bool {
   symbols = code_points(grapheme)
   class = classify.class_of(grapheme)
   first = symbols.first() else return false
-  if choice is some(provider) and (class == :script(:common) or classify.is_bracket(first)) {
+  if choice is some(provider)
+      and (class == :script(:common) or classify.is_bracket(first) or catalog.is_blank(symbols)) {
     catalog.suits(provider, symbols, :approximate)
   } else {
     catalog.is_best_listed(choice, class, symbols)

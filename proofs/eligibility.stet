@@ -3,7 +3,7 @@ part of eligibility
 // Following the table of candidates keeps all three rules.
 pub proof fn follows_from_candidates<Class: Key + Owned>(
   catalog: Catalog<Class>,
-  clusters: [Cluster<Class>],
+  clusters: [read Cluster<Class>],
   partners: [Size?],
   given: [ProviderId?],
 ) {
@@ -57,7 +57,7 @@ pub proof fn follows_from_candidates<Class: Key + Owned>(
 
 proof fn choice_is_eligible<Class: Key + Owned>(
   catalog: Catalog<Class>,
-  clusters: [Cluster<Class>],
+  clusters: [read Cluster<Class>],
   partners: [Size?],
   given: [ProviderId?],
   at: Int,
@@ -77,7 +77,7 @@ proof fn choice_is_eligible<Class: Key + Owned>(
 
 proof fn eligible_is_tried<Class: Key + Owned>(
   catalog: Catalog<Class>,
-  clusters: [Cluster<Class>],
+  clusters: [read Cluster<Class>],
   partners: [Size?],
   given: [ProviderId?],
   at: Int,
@@ -114,7 +114,7 @@ proof fn eligible_is_tried<Class: Key + Owned>(
 
 proof fn neighbor_is_first<Class: Key + Owned>(
   catalog: Catalog<Class>,
-  clusters: [Cluster<Class>],
+  clusters: [read Cluster<Class>],
   partners: [Size?],
   given: [ProviderId?],
   at: Int,
@@ -145,7 +145,7 @@ proof fn neighbor_is_first<Class: Key + Owned>(
 
 spec fn strong_are_settled<Class: Key + Owned>(
   catalog: Catalog<Class>,
-  clusters: [Cluster<Class>],
+  clusters: [read Cluster<Class>],
   given: [ProviderId?],
 ) -> Bool {
   every at, cluster in clusters {
@@ -155,7 +155,7 @@ spec fn strong_are_settled<Class: Key + Owned>(
 
 proof fn strong_neighbors_are_nearest<Class: Key + Owned>(
   catalog: Catalog<Class>,
-  clusters: [Cluster<Class>],
+  clusters: [read Cluster<Class>],
   given: [ProviderId?],
   at: Int,
   provider: ProviderId,
@@ -178,7 +178,7 @@ proof fn strong_neighbors_are_nearest<Class: Key + Owned>(
 
 proof fn offers_between<Class: Key + Owned>(
   catalog: Catalog<Class>,
-  clusters: [Cluster<Class>],
+  clusters: [read Cluster<Class>],
   given: [ProviderId?],
   at: Int,
   other: Int,

@@ -45,7 +45,7 @@ test "the package agrees with the model when symbols are ignorable or optional" 
 test "a pair isn't split if either bracket's provider covers both" {
   for seed in 0..20_000 {
     world = bracketed_world(seed)
-    given = actual(world).runs.flat_map(run => List.filled(run.end - run.start, run.provider))
+    given = providers_in(world)
     for opener in 0..given.size {
       closer = world.closer_of(opener) else continue
       if world.first_covering(known([given[opener], given[closer]]), [opener, closer]) is not none {
@@ -53,6 +53,26 @@ test "a pair isn't split if either bracket's provider covers both" {
       }
     }
   }
+}
+
+// Nor does this.
+test "removing blank clusters doesn't change the provider of any other" {
+  for seed in 0..20_000 {
+    world = world_with_sets(seed)
+    given = providers_in(world)
+    var pieces = List<Piece>(), expected = List<Size?>()
+    for at, piece in world.pieces {
+      if world.is_blank(at) { continue }
+      pieces.push(piece)
+      expected.push(given[at])
+    }
+
+    expect (seed, providers_in(World { ..world, pieces })) == (seed, expected)
+  }
+}
+
+fn providers_in(world: World) -> List<Size?> {
+  actual(world).runs.flat_map(run => List.filled(run.end - run.start, run.provider))
 }
 
 fn actual(world: World) -> Split {
@@ -77,7 +97,12 @@ fn actual(world: World) -> Split {
 pub fn World.expected(self) -> Split {
   var chosen = List<Size?>(), promised = Map<Int, Size>()
   for at, piece in @pieces {
-    previous = @if_attracting(chosen.last() else none)
+    if @is_blank(at) {
+      chosen.push(none)  // It gets its provider below.
+      continue
+    }
+
+    previous = if @last_not_blank(at) is some(last) { @if_attracting(chosen[last]) } else { none }
     if piece.role is :strong {
       chosen.push(@first_covering(@preferred(at), [at]))
       continue
@@ -103,6 +128,13 @@ pub fn World.expected(self) -> Split {
     chosen.push(promised.get(at) else @first_covering(neighbors + @preferred(at), [at]))
   }
 
+  for at in 0..chosen.size {
+    if not @is_blank(at) { continue }
+    before = if at > 0 { chosen[at - 1] } else { none }
+    after = if @next_not_blank(at) is some(next) { chosen[next] } else { none }
+    chosen[at] = known([before, after, @preferred(at).first()]).first()
+  }
+
   var runs = List<Run>(), uncovered = List<Size>(), approximate = List<Size>(), start = 0
   for at, provider in chosen {
     if provider is none { uncovered.push(at) }
@@ -117,6 +149,32 @@ pub fn World.expected(self) -> Split {
 }
 
 fn known(ids: [Size?]) -> List<Size> { ids.filter_map(id => id) }
+
+fn World.is_blank(self, at: Int) -> Bool {
+  symbols = @pieces[at].symbols
+  symbols.size > 0 and symbols.all(symbol => is_in(@ignorable, symbol))
+}
+
+fn World.last_not_blank(self, end: Int) -> Int? {
+  for at in reverse 0..end {
+    if not @is_blank(at) { return at }
+  }
+
+  none
+}
+
+fn World.next_not_blank(self, start: Int) -> Int? {
+  for at in start + 1..@pieces.size {
+    if not @is_blank(at) { return at }
+  }
+
+  none
+}
+
+// A blank cluster has no role.
+fn World.role(self, at: Int) -> Role? {
+  if @is_blank(at) { none } else { @pieces[at].role }
+}
 
 fn World.if_attracting(self, provider: Size?) -> Size? {
   if provider is some(id) and @providers[id].attracts_neutrals { id } else { none }
@@ -145,7 +203,7 @@ fn is_in(ranges: [Range], symbol: Symbol) -> Bool {
 }
 
 fn World.strong_provider(self, at: Int) -> Size? {
-  if @pieces[at].role is :strong { @first_covering(@preferred(at), [at]) } else { none }
+  if @role(at) == :strong { @first_covering(@preferred(at), [at]) } else { none }
 }
 
 fn World.strong_before(self, end: Int) -> Size? {
@@ -171,10 +229,10 @@ fn World.strong_between(self, start: Int, end: Int) -> List<Size> {
 // A closing bracket takes the nearest opening one of its kind that isn't in or inside a pair.
 fn World.closer_of(self, opener: Int) -> Int? {
   var is_used = List.filled(@pieces.size, false)
-  for end, piece in @pieces {
-    :close(kind) = piece.role else continue
+  for end in 0..@pieces.size {
+    some(:close(kind)) = @role(end) else continue
     for start in reverse 0..end {
-      if is_used[start] or @pieces[start].role != :open(kind) { continue }
+      if is_used[start] or @role(start) != :open(kind) { continue }
       if start == opener { return end }
       for at in start..=end { is_used[at] = true }
       break

@@ -68,3 +68,36 @@ test "a pair keeps an optional symbol if a candidate covers both brackets in ful
   found = split([cluster(:open(2), [2]), cluster(:strong, [1]), cluster(:close(2), [2, 9])])
   expect given(found) == [b, a, b] and found.approximate == []
 }
+
+test "a blank cluster follows the one before it, or else the next, or else its list" {
+  blank = cluster(each(:strong, :neutral, :open(2), :close(2)), [8, 8])
+  of_a = cluster(:strong, [1])
+  of_b = cluster(:strong, [9])
+  missing = cluster(:strong, [4])
+  expect given(split([of_b, blank, blank, of_a])) == [b, b, b, a]
+  expect given(split([blank, blank, of_b])) == [b, b, b]
+  expect given(split([of_a, missing, blank, of_b])) == [a, none, b, b]
+  expect given(split([blank, missing, of_b])) == [a, none, b]
+}
+
+test "a blank cluster with no list is uncovered, unless it follows one that has a list" {
+  unlisted = cluster(:neutral, [8], class: 1)
+  found = split([unlisted, cluster(:neutral, [8]), unlisted])
+  expect given(found) == [none, a, a] and found.uncovered == [0] and found.approximate == []
+}
+
+test "a blank cluster is nobody's neighbor" {
+  blank = cluster(:strong, [8])
+  expect given(split([blank, cluster(:neutral, [2], class: 1)])) == [a, none]
+  expect given(split([cluster(:neutral, [9]), blank, cluster(:neutral, [2])])) == [b, b, b]
+}
+
+test "a blank cluster isn't paired" {
+  opener = cluster(:open(2), [2])
+  found = split([opener, cluster(:close(2), [8]), cluster(:close(2), [9])])
+  expect given(found) == [b, b, b]
+}
+
+test "a cluster with no symbols isn't blank" {
+  expect given(split([cluster(:strong, [9]), cluster(:strong, [])])) == [b, a]
+}
