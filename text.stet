@@ -1,16 +1,50 @@
 // Splits Unicode text. The symbols are code points, the clusters are graphemes, and the classes are
 // scripts and emoji.
 //
-// Every code point has to be covered, even a line break, a joiner or a variation selector. Fonts
-// often leave those out of their tables, so add them to a font's ranges.
+// Fonts often leave out line breaks, joiners and variation selectors, so give the catalog the sets
+// `ignorable` and `optional`. Without them, every code point has to be covered.
 
 pub module
 
 import ./classify
-import ./fallback { Catalog, ProviderId, Run }
+import ./fallback { Catalog, ProviderId, Range, Run }
 import ./graphemes { code_points, grapheme_at }
 
 pub type TextClass = classify.TextClass
+
+// The code points that pick a variant of the character before them, for `Catalog.new`.
+pub const optional: List<Range> = [
+  Range { first: 0x180b, last: 0x180d },    // Mongolian variation selectors 1 to 3.
+  Range { first: 0x180f, last: 0x180f },    // Mongolian variation selector 4.
+  Range { first: 0xfe00, last: 0xfe0d },    // Variation selectors 1 to 14.
+  Range { first: 0xe0020, last: 0xe007f },  // Tags, which spell out some flags.
+  Range { first: 0xe0100, last: 0xe01ef },  // Variation selectors 17 to 256.
+]
+
+// Tabs, line breaks and the rest of Unicode's default ignorable code points, for `Catalog.new`.
+pub const ignorable: List<Range> = [
+  Range { first: 0x0009, last: 0x000d },  // Tabs and line breaks.
+  Range { first: 0x0085, last: 0x0085 },  // Next line.
+  Range { first: 0x00ad, last: 0x00ad },  // Soft hyphen.
+  Range { first: 0x034f, last: 0x034f },  // Combining grapheme joiner.
+  Range { first: 0x061c, last: 0x061c },  // Arabic letter mark.
+  Range { first: 0x115f, last: 0x1160 },  // Hangul fillers for parts of a syllable.
+  Range { first: 0x17b4, last: 0x17b5 },  // Khmer inherent vowels.
+  Range { first: 0x180e, last: 0x180e },  // Mongolian vowel separator.
+  Range { first: 0x200b, last: 0x200f },  // Zero-width space, joiners and direction marks.
+  Range { first: 0x2028, last: 0x202e },  // Line and paragraph separators, and direction controls.
+  Range { first: 0x2060, last: 0x206f },  // Word joiner, invisible operators and more controls.
+  Range { first: 0x3164, last: 0x3164 },  // Hangul filler.
+  Range { first: 0xfe0e, last: 0xfe0f },  // The selectors for text and emoji.
+  Range { first: 0xfeff, last: 0xfeff },  // Byte order mark.
+  Range { first: 0xffa0, last: 0xffa0 },  // Halfwidth Hangul filler.
+  Range { first: 0xfff0, last: 0xfff8 },  // Reserved.
+  Range { first: 0x1bca0, last: 0x1bca3 },  // Shorthand controls.
+  Range { first: 0x1d173, last: 0x1d17a },  // Musical controls.
+  Range { first: 0xe0000, last: 0xe001f },  // Language tag, and reserved.
+  Range { first: 0xe0080, last: 0xe00ff },  // Reserved.
+  Range { first: 0xe01f0, last: 0xe0fff },  // Reserved.
+]
 
 // `start` is a byte offset in the whole text. The provider is none if nobody covers the run.
 pub data TextRun { text: Str, start: Size, provider: ProviderId? }

@@ -3,7 +3,7 @@
 
 import fallback { Catalog, Provider, Range, Role, Symbol }
 import random
-import fallback/text { Grapheme, TextClass, TextRun, split_text }
+import fallback/text { Grapheme, TextClass, TextRun, ignorable, optional, split_text }
 import ./model { Piece, World }
 
 data Sample { text: Text, class: TextClass = :script(:common), role: Role = :strong }
@@ -15,6 +15,8 @@ const samples: List<Sample> = [
   Sample { text: "a\u{301}", class: :script(:latin) },
   Sample { text: "a\u{fe0f}", class: :script(:latin) },
   Sample { text: "東", class: :script(:han) },
+  Sample { text: "東\u{e0100}", class: :script(:han) },
+  Sample { text: "\u{61c}", class: :script(:arabic) },
   Sample { text: "ひ", class: :script(:hiragana) },
   Sample { text: "ب", class: :script(:arabic) },
   Sample { text: "\u{600}1", class: :script(:arabic) },
@@ -30,6 +32,8 @@ const samples: List<Sample> = [
   Sample { text: " \u{301}", role: :neutral },
   Sample { text: "1", role: :neutral },
   Sample { text: "\r\n", role: :neutral },
+  Sample { text: "\u{200b}", role: :neutral },
+  Sample { text: "1\u{fe00}", role: :neutral },
   Sample { text: "«", role: :neutral },
   Sample { text: "»", role: :neutral },
   Sample { text: "⌚\u{fe0e}", role: :neutral },
@@ -39,6 +43,7 @@ const samples: List<Sample> = [
   Sample { text: ")", role: :close('(') },
   Sample { text: ")\u{fe0f}", role: :close('(') },
   Sample { text: "\u{3008}", role: :open(0x3008) },
+  Sample { text: "\u{3008}\u{fe00}", role: :open(0x3008) },
   Sample { text: "\u{3009}", role: :close(0x3008) },
   Sample { text: "\u{300a}", role: :open(0x300a) },
   Sample { text: "\u{300b}", role: :close(0x300a) },
@@ -57,7 +62,7 @@ const classes: List<TextClass> = [
 
 const font_count = 4
 
-test "split_text agrees with the model" {
+test "split_text agrees with the model, with and without the ready-made sets" {
   for seed in 0..10_000 {
     var rng = random.new(u64(seed))
     picked = List.filled_by(rng.below(20), _ => samples[rng.below(samples.size)])
@@ -68,14 +73,22 @@ test "split_text agrees with the model" {
       pieces: picked.map(sample => piece_of(sample)),
     }
 
-    compare(seed, world, picked.map(sample => sample.text))
+    graphemes = picked.map(sample => sample.text)
+    compare(seed, world, graphemes)
+    compare(seed, World { ..world, ignorable, optional }, graphemes)
   }
 }
 
 fn compare(seed: Int, world: World, graphemes: [Text]) {
   var preferences = Map<TextClass, List<Text>>()
   for i, class in classes { preferences[class] = world.lists[i].map(id => "{id}") }
-  catalog = Catalog.new(world.providers, preferences, world.last_resort.map(id => "{id}"))
+  catalog = Catalog.new(
+    world.providers,
+    preferences,
+    world.last_resort.map(id => "{id}"),
+    world.ignorable,
+    world.optional,
+  )
 
   text = graphemes.join("")
   actual = split_text(catalog, text)
@@ -87,10 +100,15 @@ fn compare(seed: Int, world: World, graphemes: [Text]) {
     expect (seed, actual.runs[i]) == (seed, TextRun { text: own, start, provider: run.provider })
   }
 
-  expect (seed, actual.uncovered.size) == (seed, expected.uncovered.size)
-  for i, at in expected.uncovered {
+  expect_graphemes(seed, actual.uncovered, expected.uncovered, graphemes)
+  expect_graphemes(seed, actual.approximate, expected.approximate, graphemes)
+}
+
+fn expect_graphemes(seed: Int, actual: [Grapheme], positions: [Size], graphemes: [Text]) {
+  expect (seed, actual.size) == (seed, positions.size)
+  for i, at in positions {
     start = graphemes[..at].join("").size
-    expect (seed, actual.uncovered[i]) == (seed, Grapheme { text: graphemes[at], start })
+    expect (seed, actual[i]) == (seed, Grapheme { text: graphemes[at], start })
   }
 }
 
