@@ -1,9 +1,9 @@
 // Picks fonts for each of its arguments, or for a sample if there are none.
 
 import fallback { Catalog, Provider, Range }
-import fallback/text { TextClass, split_text }
+import fallback/text { TextClass, ignorable, optional, split_text }
 
-const sample = "Tokyo (東京) says 「Привет!」 👩\u{200d}🔬 42 שלום"
+const sample = "Tokyo (東京, 葛\u{e0100}飾) says 「Привет!」 👩\u{200d}🔬 42 שלום"
 
 fn providers() -> List<Provider> {
   ascii = Range { first: 0x20, last: 0x7e }
@@ -11,17 +11,11 @@ fn providers() -> List<Provider> {
   cyrillic = Range { first: 0x400, last: 0x4ff }
   japanese = Range { first: 0x3000, last: 0x9fff }
   pictures = Range { first: 0x1f1e6, last: 0x1faff }
-  joiner = Range { first: 0x200d, last: 0x200d }
-  selectors = Range { first: 0xfe0e, last: 0xfe0f }
   [
     Provider { name: "Serif", ranges: [ascii, accented] },
     Provider { name: "Sans", ranges: [ascii, accented, cyrillic] },
     Provider { name: "Mincho", ranges: [ascii, cyrillic, japanese] },
-    Provider {
-      name: "Emoji",
-      ranges: [ascii, pictures, joiner, selectors],
-      attracts_neutrals: false,
-    },
+    Provider { name: "Emoji", ranges: [ascii, pictures], attracts_neutrals: false },
   ]
 }
 
@@ -32,7 +26,13 @@ fn fonts() -> Catalog<TextClass> {
   preferences[:emoji] = ["Emoji"]
 
   // Emoji is a last resort too, for pictures such as 🕵 that are text by default.
-  Catalog.new(providers(), preferences, last_resort: ["Serif", "Sans", "Mincho", "Emoji"])
+  Catalog.new(
+    providers(),
+    preferences,
+    last_resort: ["Serif", "Sans", "Mincho", "Emoji"],
+    ignorable: ignorable,
+    optional: optional,
+  )
 }
 
 fn print_runs(catalog: Catalog<TextClass>, text: Str) {
@@ -44,6 +44,10 @@ fn print_runs(catalog: Catalog<TextClass>, text: Str) {
 
   for grapheme in split.uncovered {
     Console.print("No font has {grapheme.text}, at byte {grapheme.start}")
+  }
+
+  for grapheme in split.approximate {
+    Console.print("The font for {grapheme.text}, at byte {grapheme.start}, is approximate")
   }
 }
 

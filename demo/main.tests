@@ -13,6 +13,18 @@ test "the demo prints each run, and then what no font has" {
     """
 }
 
+test "the demo says what's approximate, and doesn't report what's ignorable" {
+  var stdout = FakeStdout.new()
+  with Console = edit stdout { print_runs(fonts(), "a\t葛\u{e0100}👩\u{200d}🔬") }
+  expect stdout.out.utf8_lossy() == """
+    Serif  "a\t"
+    Mincho "葛\u{e0100}"
+    Emoji  "👩\u{200d}🔬"
+    The font for 葛\u{e0100}, at byte 2, is approximate
+
+    """
+}
+
 test "a picture that's text by default goes to the only font that has it" {
   catalog = fonts()
   [run] = split_text(catalog, each("🕵", "👁\u{200d}🗨", " 🏽", "😀\u{fe0e}")).runs
