@@ -4,61 +4,59 @@
 import ./catalog { Catalog, ProviderId }
 import ./cluster { Cluster }
 
-// The clusters that aren't blank, and where each of them is in the input. They're borrowed, since a
-// caller's class needn't be one that can be copied.
-pub data Others<Class> { clusters: List<read Cluster<Class>>, positions: List<Size> }
-
+// Returns the clusters that aren't blank. They're borrowed, since a caller's class needn't be one
+// that can be copied.
 pub fn leave_out<Class: Key + Owned>(
   catalog: Catalog<Class>,
   clusters: [Cluster<Class>],
-) -> Others<Class> {
+) -> List<read Cluster<Class>> {
   from clusters
   claim never panics
   claim terminates
-  claim are_others(catalog, clusters, result.positions, clusters.size)
-  claim result.clusters.size == result.positions.size
-  claim every i, at in result.positions { identical(result.clusters[i], clusters[at]) }
 
-  var others = Others<Class> { clusters: [], positions: [] }
-  others.clusters.reserve(clusters.size)
-  others.positions.reserve(clusters.size)
+  spec positions = positions_of_others(catalog, clusters, clusters.size)
+  claim result.size == positions.size
+  claim every i, at in positions { identical(result[i], clusters[at]) }
+
+  var others = List<read Cluster<Class>>()
+  others.reserve(clusters.size)
   for at, cluster in clusters {
-    if catalog.ignores_all(cluster.symbols) { continue }
-    others.clusters.push(cluster)
-    others.positions.push(at)
+    invariant are_before(positions, others.size, at)
+    invariant every i, other in others { identical(other, clusters[positions[i]]) }
+
+    if not catalog.ignores_all(cluster.symbols) { others.push(cluster) }
   }
 
   others
 }
 
-// Returns every cluster's provider. `chosen` has the providers of those at `positions`, and the
-// rest are blank.
+// Returns every cluster's provider, given those of the clusters that aren't blank.
 pub fn fill_in<Class: Key + Owned>(
   catalog: Catalog<Class>,
   clusters: [Cluster<Class>],
-  positions: [Size],
-  chosen: [ProviderId?],
+  take chosen: List<ProviderId?>,
 ) -> List<ProviderId?> {
-  require chosen.size == positions.size
-
-  spec are_known = are_others(catalog, clusters, positions, clusters.size)
+  spec positions = positions_of_others(catalog, clusters, clusters.size)
+  spec is_complete = (old chosen).size == positions.size
   claim result.size == clusters.size
-  claim if are_known {
-    every i, at in positions { result[at] == chosen[i] }
+  claim if is_complete {
+    every i, at in positions { result[at] == (old chosen)[i] }
   }
 
-  claim if are_known { are_filled_in(catalog, clusters, result) }
+  claim if is_complete { are_filled_in(catalog, clusters, result) }
+
+  if chosen.size == clusters.size { return chosen }
 
   var given = List<ProviderId?>(), next = 0
   given.reserve(clusters.size)
   for at, cluster in clusters {
-    if positions.get(next) == at {
-      given.push(chosen[next])
-      next += 1
-    } else {
+    if catalog.ignores_all(cluster.symbols) {
       before = if at > 0 { given[at - 1] } else { none }
       after = if next < chosen.size { chosen[next] } else { none }
       given.push(before else after else catalog.preferred(cluster.class).first())
+    } else {
+      given.push(chosen[next])
+      next += 1
     }
   }
 
@@ -67,18 +65,30 @@ pub fn fill_in<Class: Key + Owned>(
 
 // The claims are written in terms of these definitions.
 
-// The positions are exactly those before `end` of the clusters that aren't blank, in order.
-pub spec fn are_others<Class: Key + Owned>(
+// The positions before `end` of the clusters that aren't blank, in order.
+pub spec fn positions_of_others<Class: Key + Owned>(
   catalog: Catalog<Class>,
   clusters: [Cluster<Class>],
-  positions: [Size],
   end: Int,
-) -> Bool {
-  (every i, at in positions {
-    at < end
+) -> [Int] {
+  claim every i, at in result {
+    0 <= at < min(end, clusters.size)
       and not catalog.is_blank(clusters[at].symbols)
-      and every j in 0..i { positions[j] < at }
-  }) and every at in 0..end { catalog.is_blank(clusters[at].symbols) or positions.has(at) }
+      and every j in 0..i { result[j] < at }
+  }
+
+  claim if end <= clusters.size {
+    every at in 0..end { catalog.is_blank(clusters[at].symbols) or result.has(at) }
+  }
+
+  if not (0 < end <= clusters.size) { return [] }
+  earlier = positions_of_others(catalog, clusters, end - 1)
+  if catalog.is_blank(clusters[end - 1].symbols) { earlier } else { earlier + [end - 1] }
+}
+
+// Exactly the first `count` positions are before `end`.
+spec fn are_before(positions: [Int], count: Int, end: Int) -> Bool {
+  0 <= count <= positions.size and every i, at in positions { (i < count) == (at < end) }
 }
 
 // Each blank cluster has the provider of the cluster just before it, or else of the next one that

@@ -222,8 +222,16 @@ pub fn Catalog.first_choice(self, class: Class, symbols: [Symbol]) -> ProviderId
 }
 
 // Whether a split may give the symbols to a provider.
-internal fn Catalog.can_take(self, provider: ProviderId, symbols: [Symbol], fit: Fit) -> Bool {
+internal inline fn Catalog.can_take(
+  self,
+  provider: ProviderId,
+  symbols: [Symbol],
+  fit: Fit,
+) -> Bool {
   claim result == @suits(provider, symbols, fit)
+
+  // `covers` is faster, so a caller who gives no sets doesn't pay for them.
+  if fit is :full and @ignorable.is_empty() { return @covers(provider, symbols) }
 
   symbols.all(
     symbol => @coverages[provider].has(symbol)
@@ -243,11 +251,13 @@ internal fn Catalog.first_taker(self, class: Class, symbols: [Symbol], fit: Fit)
   none
 }
 
+internal fn Catalog.has_optional(self) -> Bool { not @optional.is_empty() }
+
 // Whether an approximate fit is worth trying when a full one has failed.
 internal fn Catalog.may_approximate(self, symbols: [Symbol]) -> Bool {
   claim result or every symbol in symbols { not @is_optional(symbol) }
 
-  symbols.any(symbol => @optional.has(symbol))
+  @has_optional() and symbols.any(symbol => @optional.has(symbol))
 }
 
 // Whether a provider lacks one of the symbols that's optional.

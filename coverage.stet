@@ -33,6 +33,8 @@ pub fn Coverage.of(ranges: [Range]) -> Coverage {
   Coverage { ranges: merged }
 }
 
+pub fn Coverage.is_empty(self) -> Bool { @ranges.is_empty() }
+
 pub fn Coverage.has(self, symbol: Symbol) -> Bool {
   claim result == @includes(symbol)
 

@@ -76,22 +76,23 @@ pub fn split<Class: Key + Owned>(catalog: Catalog<Class>, clusters: [Cluster<Cla
   claim blanks.are_filled_in(catalog, clusters, given)
 
   // The rules for neighbors and pairs are about the other clusters, as if there were no blank ones.
-  spec rest = blanks.leave_out(catalog, clusters)
-  spec given_to_rest = rest.positions.map(at => given[at])
+  spec others = blanks.leave_out(catalog, clusters)
+  spec given_to_others =
+    blanks.positions_of_others(catalog, clusters, clusters.size).map(at => given[at])
 
   // Paired brackets have one provider, if one that either of them prefers covers both.
-  spec partners = brackets.partners(rest.clusters)
-  claim choice.pairs_are_kept(catalog, rest.clusters, partners, given_to_rest, rest.clusters.size)
+  spec partners = brackets.partners(others)
+  claim choice.pairs_are_kept(catalog, others, partners, given_to_others, others.size)
 
   // Every cluster goes to the first of its candidates that covers it.
-  claim candidates.are_followed(catalog, rest.clusters, partners, given_to_rest)
+  claim candidates.are_followed(catalog, others, partners, given_to_others)
 
   // Neutral clusters and brackets only go to preferred providers, and to neighbors and text inside
   // the pair that attract them. A pair stays together if any of those covers both brackets.
-  claim if brackets.partners(rest.clusters) returns pairs {
-    eligibility.only_eligible_are_used(catalog, rest.clusters, pairs, given_to_rest)
-      and eligibility.none_is_wasted(catalog, rest.clusters, pairs, given_to_rest)
-      and eligibility.neighbors_come_first(catalog, rest.clusters, pairs, given_to_rest)
+  claim if brackets.partners(others) returns pairs {
+    eligibility.only_eligible_are_used(catalog, others, pairs, given_to_others)
+      and eligibility.none_is_wasted(catalog, others, pairs, given_to_others)
+      and eligibility.neighbors_come_first(catalog, others, pairs, given_to_others)
   }
 
   // Exactly the clusters with no provider are reported, in order and once each.
@@ -109,9 +110,8 @@ pub fn split<Class: Key + Owned>(catalog: Catalog<Class>, clusters: [Cluster<Cla
     }
   }
 
-  others = blanks.leave_out(catalog, clusters)
-  for_others = choice.choose(catalog, others.clusters)
-  chosen = blanks.fill_in(catalog, clusters, others.positions, for_others)
+  for_others = choice.choose(catalog, blanks.leave_out(catalog, clusters))
+  chosen = blanks.fill_in(catalog, clusters, for_others)
   Split {
     runs: runs.group(chosen),
     uncovered: positions_of_uncovered(chosen),
@@ -143,6 +143,7 @@ fn positions_of_approximate<Class: Key + Owned>(
   }
 
   var positions = List<Size>()
+  if not catalog.has_optional() { return positions }
   for at, cluster in clusters {
     if chosen[at] is some(provider) and catalog.approximates(provider, cluster.symbols) {
       positions.push(at)

@@ -1,10 +1,10 @@
 // Times the package on ordinary text, and on input that would make a naive search quadratic.
 
 import fallback { Catalog, Provider, Range }
-import fallback/text { TextClass, split_text }
+import fallback/text { TextClass, ignorable, optional, split_text }
 
 // 200 fonts of 1,000 ranges each. Only the last has Han, so each ideograph tries them all.
-fn fonts() -> Catalog<TextClass> {
+fn fonts(has_sets: Bool) -> Catalog<TextClass> {
   var providers = List<Provider>()
   for id in 0..200 {
     var ranges =
@@ -15,7 +15,9 @@ fn fonts() -> Catalog<TextClass> {
 
   var preferences = Map<TextClass, List<Text>>()
   preferences[:script(:hiragana)] = ["font 199"]
-  Catalog.new(providers, preferences, providers.map(provider => provider.name))
+  names = providers.map(provider => provider.name)
+  if not has_sets { return Catalog.new(providers, preferences, names) }
+  Catalog.new(providers, preferences, names, ignorable, optional)
 }
 
 fn time(catalog: Catalog<TextClass>, label: Str, text: Str) {
@@ -26,7 +28,7 @@ fn time(catalog: Catalog<TextClass>, label: Str, text: Str) {
 }
 
 fn main() {
-  catalog = fonts()
+  catalog = fonts(has_sets: false)
   million = 1_000_000
   time(catalog, "mixed", "Hello (ひらがな), мир! 1".repeat(million / 20))
   time(catalog, "last of 200 fonts", "語".repeat(million))
@@ -35,4 +37,14 @@ fn main() {
   time(catalog, "mismatched", "(".repeat(million / 2) + "]".repeat(million / 2))
   time(catalog, "one cluster", "e" + "\u{301}".repeat(million - 1))
   time(catalog, "one cluster that nobody covers", "e" + "\u{301}".repeat(million - 2) + "\u{fe00}")
+
+  with_sets = fonts(has_sets: true)
+  time(with_sets, "mixed, with both sets", "Hello (ひらがな), мир!\n1".repeat(million / 20))
+  time(with_sets, "only line breaks", "\n".repeat(million))
+  time(with_sets, "approximate, in the last of 200 fonts", "語\u{e0100}".repeat(million / 2))
+  time(
+    with_sets,
+    "nested and approximate",
+    "(\u{fe00}".repeat(million / 4) + ")\u{fe00}".repeat(million / 4),
+  )
 }
