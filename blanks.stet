@@ -39,17 +39,39 @@ pub fn fill_in<Class: Key + Owned>(
   spec positions = positions_of_others(catalog, clusters, clusters.size)
   spec is_complete = (old chosen).size == positions.size
   claim result.size == clusters.size
+  claim if catalog.has_all(old chosen) { catalog.has_all(result) }
   claim if is_complete {
     every i, at in positions { result[at] == (old chosen)[i] }
   }
 
   claim if is_complete { are_filled_in(catalog, clusters, result) }
 
-  if chosen.size == clusters.size { return chosen }
+  if chosen.size == clusters.size {
+    proof all_are_others(catalog, clusters, clusters.size)
+    return chosen
+  }
 
   var given = List<ProviderId?>(), next = 0
   given.reserve(clusters.size)
   for at, cluster in clusters {
+    invariant given.size == at and 0 <= next <= chosen.size
+    invariant if catalog.has_all(chosen) { catalog.has_all(given) }
+    invariant if is_complete { are_before(positions, next, at) }
+    invariant if is_complete {
+      every i in 0..next { given[positions[i]] == chosen[i] }
+    }
+
+    invariant if is_complete {
+      every i in 0..at {
+        if catalog.is_blank(clusters[i].symbols) {
+          given[i]
+            == ((if i > 0 { given[i - 1] } else { none })
+              else next_chosen(positions, chosen, i)
+              else catalog.preferred(clusters[i].class).first())
+        }
+      }
+    }
+
     if catalog.ignores_all(cluster.symbols) {
       before = if at > 0 { given[at - 1] } else { none }
       after = if next < chosen.size { chosen[next] } else { none }
@@ -86,6 +108,23 @@ pub spec fn positions_of_others<Class: Key + Owned>(
   if catalog.is_blank(clusters[end - 1].symbols) { earlier } else { earlier + [end - 1] }
 }
 
+// The providers in `given` of the clusters that aren't blank.
+pub spec fn of_others<Class: Key + Owned>(
+  catalog: Catalog<Class>,
+  clusters: [Cluster<Class>],
+  given: [ProviderId?],
+) -> [ProviderId?] {
+  require given.size == clusters.size
+  claim result.size == positions_of_others(catalog, clusters, clusters.size).size
+
+  positions_of_others(catalog, clusters, clusters.size).map(at => given[at])
+}
+
+// What was chosen for the first of the positions that's after `at`.
+spec fn next_chosen(positions: [Int], chosen: [ProviderId?], at: Int) -> ProviderId? {
+  chosen[try positions.find_where(other => other > at)]
+}
+
 // Exactly the first `count` positions are before `end`.
 spec fn are_before(positions: [Int], count: Int, end: Int) -> Bool {
   0 <= count <= positions.size and every i, at in positions { (i < count) == (at < end) }
@@ -111,4 +150,20 @@ pub spec fn are_filled_in<Class: Key + Owned>(
       given[at] == (before else after else catalog.preferred(cluster.class).first())
     }
   }
+}
+
+proof fn all_are_others<Class: Key + Owned>(
+  catalog: Catalog<Class>,
+  clusters: [Cluster<Class>],
+  end: Int,
+) {
+  require 0 <= end <= clusters.size
+
+  spec positions = positions_of_others(catalog, clusters, end)
+  claim positions.size <= end
+  claim if positions.size == end {
+    every i, at in positions { at == i }
+  }
+
+  if end > 0 { all_are_others(catalog, clusters, end - 1) }
 }

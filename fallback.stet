@@ -77,15 +77,18 @@ pub fn split<Class: Key + Owned>(catalog: Catalog<Class>, clusters: [Cluster<Cla
 
   // The rules for neighbors and pairs are about the other clusters, as if there were no blank ones.
   spec others = blanks.leave_out(catalog, clusters)
-  spec given_to_others =
-    blanks.positions_of_others(catalog, clusters, clusters.size).map(at => given[at])
+  spec given_to_others = blanks.of_others(catalog, clusters, given)
+  claim if choice.choose(catalog, others) returns alone { given_to_others == alone }
 
   // Paired brackets have one provider, if one that either of them prefers covers both.
-  spec partners = brackets.partners(others)
-  claim choice.pairs_are_kept(catalog, others, partners, given_to_others, others.size)
+  claim if brackets.partners(others) returns pairs {
+    choice.pairs_are_kept(catalog, others, pairs, given_to_others, others.size)
+  }
 
   // Every cluster goes to the first of its candidates that covers it.
-  claim candidates.are_followed(catalog, others, partners, given_to_others)
+  claim if brackets.partners(others) returns pairs {
+    candidates.are_followed(catalog, others, pairs, given_to_others)
+  }
 
   // Neutral clusters and brackets only go to preferred providers, and to neighbors and text inside
   // the pair that attract them. A pair stays together if any of those covers both brackets.
@@ -110,13 +113,39 @@ pub fn split<Class: Key + Owned>(catalog: Catalog<Class>, clusters: [Cluster<Cla
     }
   }
 
+  // A strong cluster is never approximate if a provider on its list covers all of it.
+  claim every at in result.approximate {
+    if clusters[at].role is :strong {
+      every provider in catalog.preferred(clusters[at].class) {
+        not catalog.suits(provider, clusters[at].symbols, :full)
+      }
+    }
+  }
+
   for_others = choice.choose(catalog, blanks.leave_out(catalog, clusters))
+  spec before = for_others
   chosen = blanks.fill_in(catalog, clusters, for_others)
+  grouped = runs.group(chosen)
+  prove identical(runs.providers_of(grouped), chosen)
+  prove identical(blanks.of_others(catalog, clusters, chosen), before)
+  prove identical(blanks.of_others(catalog, clusters, runs.providers_of(grouped)), before)
+  prove catalog.has_all(chosen)
   Split {
-    runs: runs.group(chosen),
+    runs: grouped,
     uncovered: positions_of_uncovered(chosen),
     approximate: positions_of_approximate(catalog, clusters, chosen),
   }
+}
+
+// Adding or removing blank clusters never changes the provider of a cluster that isn't blank.
+pub proof fn blanks_change_no_other<Class: Key + Owned>(
+  catalog: Catalog<Class>,
+  a: [Cluster<Class>],
+  b: [Cluster<Class>],
+) {
+  require identical(blanks.leave_out(catalog, a), blanks.leave_out(catalog, b))
+  claim blanks.of_others(catalog, a, runs.providers_of(split(catalog, a).runs))
+    == blanks.of_others(catalog, b, runs.providers_of(split(catalog, b).runs))
 }
 
 fn positions_of_uncovered(chosen: [ProviderId?]) -> List<Size> {
@@ -136,6 +165,7 @@ fn positions_of_approximate<Class: Key + Owned>(
   clusters: [Cluster<Class>],
   chosen: [ProviderId?],
 ) -> List<Size> {
+  require chosen.size == clusters.size
   claim is_rising(result)
   claim every at: Size {
     result.has(at)
