@@ -6,7 +6,7 @@ Add it to a Stet project with `stet add PATH/TO/THIS/FOLDER text/fallback`.
 ## Splitting text
 ```stet
 import text/fallback { Catalog, Provider, Range }
-import text/fallback/text { TextClass, split_text }
+import text/fallback/text { TextClass, ignorable, optional, split_text }
 
 fn main() {
   ascii = Range { first: 0x20, last: 0x7e }
@@ -17,23 +17,35 @@ fn main() {
 
   var preferences = Map<TextClass, List<Text>>()
   preferences[:script(:han)] = ["Mincho"]
-  fonts = Catalog.new(providers, preferences, last_resort: ["Serif", "Mincho"])
+  last_resort: List<Text> = ["Serif", "Mincho"]
+  fonts = Catalog.new(providers, preferences, last_resort, ignorable, optional)
 
-  for run in split_text(fonts, "Tokyo (東京) ☃").runs {
+  split = split_text(fonts, "Tokyo\t(葛\u{e0100}飾) ☃")
+  for run in split.runs {
     font = if run.provider is some(id) { fonts.name(id) } else { "nobody" }
     Console.print("{font}: <{run.text}>")
   }
+
+  for grapheme in split.approximate { Console.print("approximate at byte {grapheme.start}") }
 }
 ```
 ```text
-Serif: <Tokyo (>
-Mincho: <東京>
+Serif: <Tokyo	(>
+Mincho: <葛󠄀飾>
 Serif: <) >
 nobody: <☃>
+approximate at byte 7
 ```
 The clusters are graphemes, and each one's class is its script or `:emoji`. Those with no script, such as spaces, digits and punctuation, are neutral, and their class is `:script(:common)`. Each run has its byte offset, and the result's `uncovered` lists the graphemes that got no provider.
 
-Every code point has to be covered, even a line break, a joiner or a variation selector. Fonts often leave those out of their tables, so add them to a font's ranges. Give an emoji font `attracts_neutrals: false`, or it will take the spaces and digits that follow an emoji. Put it at the end of `last_resort` too, since a picture that's text by default, such as 🕵, isn't of the class `:emoji`.
+Fonts often leave out line breaks, joiners and variation selectors, so give the catalog the two ready-made sets, as above. You can extend either, as in `ignorable + [Range { first: 0, last: 8 }]`, or leave it out. With neither, every code point has to be covered.
+
+| Set | Code points | If a font lacks one |
+|-|-|-|
+| `optional` | Those that pick a variant: U+180B–180D, U+180F, U+FE00–FE0D, U+E0020–E007F and U+E0100–E01EF. | It only gets the grapheme if no candidate covers all of it. The result's `approximate` then lists the grapheme. |
+| `ignorable` | Unicode's other default ignorable code points, and U+0009–000D, U+0085, U+2028 and U+2029. | Nothing changes, and nothing is reported. U+FE0E and U+FE0F still decide what's an emoji. |
+
+Give an emoji font `attracts_neutrals: false`, or it will take the spaces and digits that follow an emoji. Put it at the end of `last_resort` too, since a picture that's text by default, such as 🕵, isn't of the class `:emoji`.
 
 demo/main.stet is a longer example, which splits its arguments. Build it with `stet build demo/main.stet`.
 
@@ -76,7 +88,7 @@ Ann: 0..2
 Luc: 2..3
 uncovered: [3]
 ```
-A run is `clusters[run.start..run.end]`, and its provider is a position in `providers`. Clusters that none of their candidates covers form runs whose provider is none. To have every provider tried, name them all in `last_resort`. `Catalog.new` fails on a repeated name, an unknown name or a range that runs backward.
+A run is `clusters[run.start..run.end]`, and its provider is a position in `providers`. Clusters that none of their candidates covers form runs whose provider is none. To have every provider tried, name them all in `last_resort`. `Catalog.new` fails on a repeated name, an unknown name or a range that runs backward. Its `ignorable` and `optional` sets work for any symbols, and are empty by default.
 
 ## How a provider is chosen
 A class's *list* is its preferences, followed by `last_resort`. Each cluster goes to the first of these candidates that covers all of it.
@@ -92,35 +104,53 @@ A cluster's *neighbors* are the candidates that come before its list.
 - The search for a strong neighbor passes over clusters that are uncovered. A provider with `attracts_neutrals: false` is passed over too, and only gets a neutral cluster through a list.
 - The pair around a cluster is the innermost one, and its provider is that of its opening bracket.
 - A closing bracket pairs with the latest open one of its kind, and any that were opened since then stay unpaired. A bracket is treated as neutral if it has no partner, or if no candidate covers both.
+- A neutral cluster or a bracket doesn't follow a later one, apart from the pair around it. So in `OK！「OK」東`, the brackets can get the font of 東 while `！` stays uncovered, and a closing bracket can get a provider that its opening one didn't. Naming every provider in `last_resort` avoids both.
 
-The time is linear in the input, times the number of providers that are tried. In bench/main.stet, a million characters of mixed text take about 0.1 s and 100 MB. They take about 6 s if each has to try 200 fonts of 1,000 ranges.
+### Ignorable and optional symbols
+In a split, every provider covers the *ignorable* symbols. A symbol that's in both sets is ignorable. The catalog's `covers` and `first_choice` still answer from a provider's own ranges.
+
+If none of a cluster's candidates covers all of it, it goes to the first of them that lacks only *optional* symbols, however many. It's then *approximate*, and is a neighbor like any other. A pair's candidates are tried for both brackets in full, then for both without their optional symbols, and only then are the brackets treated separately. The result's `approximate` lists each cluster whose provider lacks one of that cluster's own optional symbols.
+
+A cluster is *blank* if it has at least one symbol, and all are ignorable. Whatever its role, it isn't strong, isn't paired and is nobody's neighbor, so the table above applies as if it weren't there. It gets the first of these that exists, even one that doesn't attract neutrals, and is otherwise uncovered:
+1. The provider of the cluster just before it.
+2. The provider of the next cluster that isn't blank.
+3. The first provider on its list.
+
+### Speed
+The time is linear in the input, times the number of providers that are tried. In bench/main.stet, a million characters of mixed text take about 0.1 s and 120 MB, and a million line breaks take less. They take about 6 s if each has to try 200 fonts of 1,000 ranges. An approximate cluster tries its candidates twice.
 
 ## What's proved
 `Catalog.new`, `split` and `split_text` always end and never panic, unless memory runs out.
 
 **`Catalog.new`**
 - It fails exactly when two providers share a name, a list has an unknown name or a range runs backward.
-- A catalog has exactly the providers, the coverage and the lists that it was given.
+- A catalog has exactly the providers, the coverage, the lists and the two sets that it was given.
 
 **`split`**
 - The runs cover the clusters exactly and in order, none is empty, and none splits a cluster.
 - Adjacent runs never have the same provider.
-- A strong cluster goes to the first provider on its list that covers all of it.
-- A neutral cluster or a pair of brackets goes to the first of its candidates in the table above that covers all of it.
-- No provider is given a symbol that it lacks.
-- `uncovered` lists exactly the clusters with no provider, in order, and nobody on their lists covers them.
-- A `:neutral` cluster stays in the run before it, if that run's provider covers it and attracts neutrals.
+- No provider is given a symbol that it lacks, unless that's ignorable or optional.
+- `approximate` lists exactly the clusters whose provider lacks one of their optional symbols, in order.
+- `uncovered` lists exactly the clusters with no provider, in order, and nobody on their lists covers them, even without their optional symbols.
+- A blank cluster gets its provider by the three steps above.
+- Adding or removing blank clusters never changes the provider of a cluster that isn't blank.
+
+**`split`, for the clusters that aren't blank**
+- A strong cluster goes to the first provider on its list that covers all of it, or else to the first that lacks only optional symbols. It's never approximate if one on its list covers all of it.
+- A neutral cluster or a pair of brackets goes to the first of its candidates in the table above that covers all of it, or else to the first that lacks only optional symbols.
+- A `:neutral` cluster stays in the run before it, if that run isn't all blank, and its provider covers all of the cluster and attracts neutrals.
 - A neutral cluster or a bracket only goes to a provider on its list or its partner's, or to a neighbor in the table or text inside its pair that attracts neutrals.
-- If such a neighbor covers a neutral cluster or a pair, then a neighbor gets it.
+- If such a neighbor covers all of a neutral cluster or a pair, then a neighbor gets it.
 - The pairs of brackets are exactly those described above, and they never cross.
-- A pair has one provider if any on its lists, or any neighbor in the table or strong cluster inside that attracts neutrals, covers both brackets.
+- A pair has one provider if any on its lists, or any neighbor in the table or strong cluster inside that attracts neutrals, covers both brackets or lacks only optional symbols.
 
 **`split_text`**
 - The runs spell out the text exactly, with the right byte offsets. None is empty or splits a grapheme, and adjacent ones never have the same provider.
-- No provider is given a code point that it lacks.
-- A grapheme that has a script or is an emoji goes to the first provider on its list that covers all of it, unless it starts with a bracket. If it isn't an emoji, its class is the script of its first character that has one.
-- `uncovered` lists exactly the graphemes with no provider, in order, and nobody on their lists covers them.
-- The runs are those that `split` gives for the graphemes, so its rules for neutral clusters and brackets hold too.
+- No provider is given a code point that it lacks, unless that's ignorable or optional.
+- A grapheme that has a script or is an emoji goes to the first provider on its list that covers all of it, or else to the first that lacks only optional code points, unless it starts with a bracket or is blank. If it isn't an emoji, its class is the script of its first character that has one.
+- `uncovered` lists exactly the graphemes with no provider, in order, and nobody on their lists covers them, even without their optional code points.
+- `approximate` lists exactly the graphemes whose provider lacks one of their optional code points, in order.
+- The runs are those that `split` gives for the graphemes, so its rules for neutral clusters, brackets and blank clusters hold too.
 
 **Where the proofs stop**
 - The `unicode` package says where a grapheme ends and what a character's script is. The proofs take its word for those.
@@ -129,8 +159,9 @@ The time is linear in the input, times the number of providers that are tried. I
 ## What's only tested or checked
 - Which characters are brackets, and which pair with which. All 64 pairs are compared with Unicode's, and every other character is tested not to be a bracket.
 - Which graphemes are emoji. Every character is tested alone, and every emoji with each selector and each skin tone that it can have.
-- Which error `Catalog.new` gives, and the name in it.
-- Speed. Tests on long input would time out on a quadratic search for brackets or neighbors. The benchmark is run by hand.
+- Which code points are in the ready-made sets. Every one is compared with the ranges above and with Unicode's property.
+- Which error `Catalog.new` gives, and the name or the set in it.
+- Speed. Tests on long input would time out on a quadratic search for brackets, for neighbors or past blank clusters. The benchmark is run by hand.
 - An id that you pass to `name`, `covers` or `attracts_neutrals` is checked at run time when it's used, as an index is.
 
-`split` and `split_text` are also compared with a slow model, on 40,000 and 10,000 random inputs.
+`split` and `split_text` are also compared with a slow model, on 40,000 and 10,000 random inputs with neither set, and on 20,000 and 10,000 with the sets.

@@ -6,6 +6,8 @@ import ./coverage { Symbol }
 // as a space, stays with its neighbors if they cover it.
 //
 // Brackets are neutral too. Both brackets of a kind hold the same symbol, such as the opening one.
+//
+// A cluster's role doesn't count if it has symbols and all of them are ignorable.
 pub type Role = strong | neutral | open(Symbol) | close(Symbol)
 
 // Symbols that have to go to one provider together, such as a letter and its accents. The class

@@ -13,8 +13,6 @@ import ./coverage
 import ./eligibility
 import ./runs
 
-pub type Fit = catalogs.Fit
-
 pub type Symbol = coverage.Symbol
 pub type Range = coverage.Range
 pub type Provider = catalogs.Provider
@@ -24,6 +22,7 @@ pub type CatalogError = catalogs.CatalogError
 pub type Cluster<Class> = clustering.Cluster<Class>
 pub type Role = clustering.Role
 pub type Run = runs.Run
+pub type Fit = catalogs.Fit  // Only claims need this.
 
 // `uncovered` has the position of each cluster that got no provider, in order. Those clusters are
 // in `runs` too, so that the runs have no gaps. `approximate` has the position of each cluster
