@@ -1,10 +1,10 @@
 # Notes
 
 ## Open questions
-- **May a neutral cluster stay uncovered after a blank one whose provider covers it?** In `\u{61c}،`, the Arabic letter mark gets the first font on the Arabic list, and the comma is uncovered if no font on its own list has it. Rule 6 used to forbid that, but giving the comma that font would break rule 10. Here rule 10 wins, since a blank cluster is nobody's neighbor. Naming every provider as a last resort avoids it.
+- **Should a line break after ’ make it a closing mark?** With `pair_quotes`, the ticket makes ’ an apostrophe only if the graphemes just before and after it are Latin. If a blank grapheme counted as one of those, adding a soft hyphen to `it’s` would change the providers of the marks around it, which rule 10 forbids. Here rule 10 wins, and blank graphemes are passed over. The cost is that with the ready-made sets, the ’ in `‘yes’` doesn't close if only a line break or a tab separates it from another Latin letter.
 
 ## Rules that must always hold
-In these rules, every provider covers the ignorable symbols. A blank cluster, which has symbols and only ignorable ones, isn't strong, neutral or a bracket, whatever its role.
+In these rules, every provider covers the ignorable symbols. A blank cluster, which has symbols and only ignorable ones, isn't strong, neutral or a bracket, whatever its role. With `pair_quotes`, the marks “ ” ‘ ’ are brackets, apart from a ’ that's an apostrophe.
 
 1. Nothing is lost or repeated: the runs cover the input exactly, in order, and never split a cluster.
 2. Nothing is lost silently: a provider is only given a symbol that it lacks if that symbol is ignorable or optional, and exactly the clusters that lose an optional one are reported as approximate. A symbol in both sets is ignorable.
@@ -16,6 +16,8 @@ In these rules, every provider covers the ignorable symbols. A blank cluster, wh
 8. A neutral cluster or a pair only uses its list if no neighbor in README.md's table covers all of it and attracts neutrals.
 9. Callers who give neither set of symbols get the same answers, from the same calls, as before there were sets.
 10. Adding or removing blank clusters never changes the provider of a cluster that isn't blank.
+11. With `pair_quotes`, the two marks of a quotation get one provider whenever the rules for a pair of brackets find one.
+12. Callers who don't ask for `pair_quotes` get the same answers, from the same calls and at the same speed, as before there was that option.
 
 ## Other rules
 - The neighbor before wins a tie.
@@ -30,7 +32,8 @@ In these rules, every provider covers the ignorable symbols. A blank cluster, wh
 - In text, brackets pair across paragraphs.
 - In text, a grapheme is a bracket if its first code point is one, even if it has a script, as Tibetan's brackets do.
 - In text, canonically equivalent brackets are of one kind, so U+2329 pairs with U+3009. A fullwidth bracket doesn't pair with an ASCII one.
-- In text, quotation marks are neutral and aren't paired, since which one opens depends on the language.
+- In text, quotation marks are neutral and aren't paired, since which one opens depends on the language. Only `pair_quotes` changes that, and only for “ ” and ‘ ’, which are two kinds of bracket.
+- With `pair_quotes`, a ’ is an apostrophe if the nearest graphemes on both sides that aren't blank have the class `:script(:latin)`. It then has the role that it has without the option. Any other ’ is a closing mark.
 - In text, private-use and unassigned characters are strong, and their class is `:script(:unknown)`.
 - In text, a grapheme is an emoji if Unicode shows its first character as one by default, or if U+FE0F or a skin tone asks for that. U+FE0E makes it text. A picture that's text by default isn't an emoji otherwise.
 - In text, the two sets don't change a grapheme's class, so a space with a Mongolian variation selector is Mongolian.
