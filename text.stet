@@ -9,6 +9,7 @@ pub module
 import ./classify
 import ./fallback { Catalog, ProviderId, Range, Run }
 import ./graphemes { code_points, grapheme_at }
+import ./quotes
 
 pub type TextClass = classify.TextClass
 
@@ -61,7 +62,10 @@ pub data TextSplit {
 }
 
 // Gives each grapheme to a provider, and groups the graphemes into runs.
-pub fn split_text(catalog: Catalog<TextClass>, text: Str) -> TextSplit {
+//
+// `pair_quotes` treats “ ” and ‘ ’ as brackets, apart from a ’ between two Latin graphemes. Leave
+// it off for a language that uses those marks differently, such as German.
+pub fn split_text(catalog: Catalog<TextClass>, text: Str, pair_quotes: Bool = false) -> TextSplit {
   claim never panics
   claim terminates
 
@@ -76,7 +80,7 @@ pub fn split_text(catalog: Catalog<TextClass>, text: Str) -> TextSplit {
   claim every run in result.runs {
     every i in 0..count {
       if run.includes(starts[i]) {
-        is_allowed(catalog, grapheme_at(text, starts, i), run.provider)
+        is_allowed(catalog, grapheme_at(text, starts, i), run.provider, pair_quotes)
       }
     }
   }
@@ -126,16 +130,21 @@ pub fn split_text(catalog: Catalog<TextClass>, text: Str) -> TextSplit {
   }
 
   // The runs are those of `split`, so its rules for neutral clusters and brackets hold here too.
-  claim if fallback.split(
-    catalog,
-    graphemes.clusters_of(text, starts, graphemes.symbols_of(text)),
-  ) returns plain {
+  spec as_written = graphemes.clusters_of(text, starts, graphemes.symbols_of(text))
+  claim if not pair_quotes and fallback.split(catalog, as_written) returns plain {
+    are_in_bytes(result.runs, plain.runs, text, starts)
+  }
+
+  claim if pair_quotes
+      and fallback.split(catalog, quotes.as_brackets(catalog, as_written)) returns plain {
     are_in_bytes(result.runs, plain.runs, text, starts)
   }
 
   offsets = graphemes.offsets_of(text)
   symbols = graphemes.symbols_of(text)
-  split = fallback.split(catalog, graphemes.clusters_of(text, offsets, symbols))
+  var clusters = graphemes.clusters_of(text, offsets, symbols)
+  if pair_quotes { clusters = quotes.as_brackets(catalog, clusters) }
+  split = fallback.split(catalog, clusters)
   runs = runs_in_bytes(split.runs, text, offsets)
   uncovered = graphemes_at(split.uncovered, text, offsets)
   approximate = graphemes_at(split.approximate, text, offsets)
@@ -197,12 +206,18 @@ spec fn spell_out(runs: [TextRun], text: Str) -> Bool {
 
 // The provider has all of the grapheme's code points that aren't ignorable or optional. It's the
 // best on the list if the grapheme is an emoji or has a script, unless it's a bracket or is blank.
-spec fn is_allowed(catalog: Catalog<TextClass>, grapheme: Str, choice: ProviderId?) -> Bool {
+spec fn is_allowed(
+  catalog: Catalog<TextClass>,
+  grapheme: Str,
+  choice: ProviderId?,
+  pair_quotes: Bool,
+) -> Bool {
   symbols = code_points(grapheme)
   class = classify.class_of(grapheme)
   first = symbols.first() else return false
+  is_bracket = classify.is_bracket(first) or (pair_quotes and first is '“' | '”' | '‘' | '’')
   if choice is some(provider)
-      and (class == :script(:common) or classify.is_bracket(first) or catalog.is_blank(symbols)) {
+      and (class == :script(:common) or is_bracket or catalog.is_blank(symbols)) {
     catalog.suits(provider, symbols, :approximate)
   } else {
     catalog.is_best_listed(choice, class, symbols)
