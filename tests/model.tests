@@ -150,12 +150,12 @@ pub fn World.expected(self) -> Split {
 
 fn known(ids: [Size?]) -> List<Size> { ids.filter_map(id => id) }
 
-fn World.is_blank(self, at: Int) -> Bool {
+pub fn World.is_blank(self, at: Int) -> Bool {
   symbols = @pieces[at].symbols
   symbols.size > 0 and symbols.all(symbol => is_in(@ignorable, symbol))
 }
 
-fn World.last_not_blank(self, end: Int) -> Int? {
+pub fn World.last_not_blank(self, end: Int) -> Int? {
   for at in reverse 0..end {
     if not @is_blank(at) { return at }
   }
@@ -163,7 +163,7 @@ fn World.last_not_blank(self, end: Int) -> Int? {
   none
 }
 
-fn World.next_not_blank(self, start: Int) -> Int? {
+pub fn World.next_not_blank(self, start: Int) -> Int? {
   for at in start + 1..@pieces.size {
     if not @is_blank(at) { return at }
   }
