@@ -3,18 +3,19 @@
 import fallback { Catalog, Provider, Range }
 import fallback/text { TextClass, ignorable, optional, split_text }
 
-const sample = "Tokyo (東京, 葛\u{e0100}飾) says 「Привет!」 👩\u{200d}🔬 42 שלום"
+const sample = "Tokyo (東京, 葛\u{e0100}飾) says 「Привет!」 and “駅” 👩\u{200d}🔬 42 שלום"
 
 fn providers() -> List<Provider> {
   ascii = Range { first: 0x20, last: 0x7e }
   accented = Range { first: 0xa0, last: 0x36f }
   cyrillic = Range { first: 0x400, last: 0x4ff }
+  quotes = Range { first: 0x2018, last: 0x201d }
   japanese = Range { first: 0x3000, last: 0x9fff }
   pictures = Range { first: 0x1f1e6, last: 0x1faff }
   [
-    Provider { name: "Serif", ranges: [ascii, accented] },
-    Provider { name: "Sans", ranges: [ascii, accented, cyrillic] },
-    Provider { name: "Mincho", ranges: [ascii, cyrillic, japanese] },
+    Provider { name: "Serif", ranges: [ascii, accented, quotes] },
+    Provider { name: "Sans", ranges: [ascii, accented, cyrillic, quotes] },
+    Provider { name: "Mincho", ranges: [ascii, cyrillic, quotes, japanese] },
     Provider { name: "Emoji", ranges: [ascii, pictures], attracts_neutrals: false },
   ]
 }
@@ -36,7 +37,7 @@ fn fonts() -> Catalog<TextClass> {
 }
 
 fn print_runs(catalog: Catalog<TextClass>, text: Str) {
-  split = split_text(catalog, text)
+  split = split_text(catalog, text, pair_quotes: true)
   for run in split.runs {
     font = if run.provider is some(id) { catalog.name(id) } else { "(none)" }
     Console.print("{font.pad_end(7)}\"{run.text}\"")

@@ -25,6 +25,17 @@ test "the demo says what's approximate, and doesn't report what's ignorable" {
     """
 }
 
+test "the demo gives both marks of a quotation one font" {
+  var stdout = FakeStdout.new()
+  with Console = edit stdout { print_runs(fonts(), "打开“a.txt”。") }
+  expect stdout.out.utf8_lossy() == """
+    Mincho "打开“"
+    Serif  "a.txt"
+    Mincho "”。"
+
+    """
+}
+
 test "a picture that's text by default goes to the only font that has it" {
   catalog = fonts()
   [run] = split_text(catalog, each("🕵", "👁\u{200d}🗨", " 🏽", "😀\u{fe0e}")).runs
