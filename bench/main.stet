@@ -20,9 +20,9 @@ fn fonts(has_sets: Bool) -> Catalog<TextClass> {
   Catalog.new(providers, preferences, names, ignorable, optional)
 }
 
-fn time(catalog: Catalog<TextClass>, label: Str, text: Str) {
+fn time(catalog: Catalog<TextClass>, label: Str, text: Str, pair_quotes: Bool = false) {
   start = Clock.monotonic()
-  runs = split_text(catalog, text).runs
+  runs = split_text(catalog, text, pair_quotes).runs
   elapsed = (Clock.monotonic() - start).ms()
   Console.print("{label}: {text.char_count()} characters, {runs.size} runs, {elapsed} ms")
 }
@@ -46,5 +46,19 @@ fn main() {
     with_sets,
     "nested and approximate",
     "(\u{fe00}".repeat(million / 4) + ")\u{fe00}".repeat(million / 4),
+  )
+
+  // Only the last font has the quotation marks too.
+  time(
+    with_sets,
+    "mixed, with quotations",
+    "It’s “ひらがな”, ‘мир’!\n".repeat(million / 20),
+    pair_quotes: true,
+  )
+  time(
+    with_sets,
+    "apostrophes among line breaks",
+    "a\n\n\n\n’\n\n\n\n".repeat(million / 10),
+    pair_quotes: true,
   )
 }
