@@ -215,7 +215,7 @@ spec fn is_allowed(
   symbols = code_points(grapheme)
   class = classify.class_of(grapheme)
   first = symbols.first() else return false
-  is_bracket = classify.is_bracket(first) or (pair_quotes and first is '“' | '”' | '‘' | '’')
+  is_bracket = classify.is_bracket(first) or (pair_quotes and quotes.starts_with_mark(symbols))
   if choice is some(provider)
       and (class == :script(:common) or is_bracket or catalog.is_blank(symbols)) {
     catalog.suits(provider, symbols, :approximate)
