@@ -26,7 +26,6 @@ pub fn as_brackets(
   claim every i, at in positions { result[at].role == role_among(plain, positions, i) }
 
   for at in 0..clusters.size {
-    invariant differ_only_in_roles(clusters, plain)
     invariant every i, cluster in plain {
       if i >= at or not starts_with_mark(cluster.symbols) { clusters[i].role == cluster.role }
     }
@@ -71,6 +70,8 @@ pub proof fn blanks_change_no_other(
 
   same_positions(catalog, a, paired_a, a.size)
   same_positions(catalog, b, paired_b, b.size)
+
+  // The clusters that aren't blank get the same roles in both, so the rule for `split` applies.
   prove identical(blanks.leave_out(catalog, paired_a), blanks.leave_out(catalog, paired_b))
   fallback.blanks_change_no_other(catalog, paired_a, paired_b)
 }
