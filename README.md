@@ -49,6 +49,17 @@ Give an emoji font `attracts_neutrals: false`, or it will take the spaces and di
 
 demo/main.stet is a longer example, which splits its arguments. Build it with `stet build demo/main.stet`.
 
+### Pairing quotation marks
+Quotation marks are neutral, so in `打开“a.txt”。` the opening one gets the font of 开 and the closing one that of `a.txt`. If your fonts cover the marks, ask for them to be paired, as the demo does:
+```stet
+split = split_text(fonts, "打开“a.txt”。", pair_quotes: true)  // 打开“, a.txt and ”。
+```
+“ and ” (U+201C and U+201D) are then brackets of one kind, and ‘ and ’ (U+2018 and U+2019) of another. A grapheme is such a mark if its first code point is one, and it follows all the rules for brackets below. Straight quotes, guillemets and other marks don't change. The option is off by default, since languages such as German use these marks differently.
+
+’ is also the apostrophe. Between two graphemes of the Latin script, as in `it’s`, it closes nothing and is treated as it is without the option. Any other ’ is a closing mark. That's a guess, and it has limits:
+- An apostrophe that isn't between two Latin graphemes ends a quotation early. In `‘dogs’ tails’`, ‘ pairs with the first ’, and the last has no partner.
+- Blank graphemes (see below) are passed over, since they never change another's provider. So `it’s` keeps its apostrophe if it has a soft hyphen, but a ’ that ends a line after a Latin letter doesn't close if the next line starts with one. The same goes for a tab.
+
 ## Your own symbols, classes and clusters
 A symbol is any u32, and a class is any type that can be a Map's key.
 ```stet
@@ -116,8 +127,10 @@ A cluster is *blank* if it has at least one symbol, and all are ignorable. Whate
 2. The provider of the next cluster that isn't blank.
 3. The first provider on its list.
 
+Since a blank cluster is nobody's neighbor, a neutral one after it can stay uncovered though the blank one's provider covers it. If a text is just an Arabic letter mark (U+061C) and an Arabic comma, the mark gets the first font on the Arabic list, and the comma is uncovered unless a font on its own list has it. Naming every provider in `last_resort` avoids that.
+
 ### Speed
-The time is linear in the input, times the number of providers that are tried. In bench/main.stet, a million characters of mixed text take about 0.1 s and 120 MB, and a million line breaks take less. They take about 6 s if each has to try 200 fonts of 1,000 ranges. An approximate cluster tries its candidates twice.
+The time is linear in the input, times the number of providers that are tried, with or without `pair_quotes`. In bench/main.stet, a million characters of mixed text take about 0.1 s and 120 MB, and a million line breaks take less. They take about 6 s if each has to try 200 fonts of 1,000 ranges. An approximate cluster tries its candidates twice.
 
 ## What's proved
 `Catalog.new`, `split` and `split_text` always end and never panic, unless memory runs out.
@@ -147,21 +160,26 @@ The time is linear in the input, times the number of providers that are tried. I
 **`split_text`**
 - The runs spell out the text exactly, with the right byte offsets. None is empty or splits a grapheme, and adjacent ones never have the same provider.
 - No provider is given a code point that it lacks, unless that's ignorable or optional.
-- A grapheme that has a script or is an emoji goes to the first provider on its list that covers all of it, or else to the first that lacks only optional code points, unless it starts with a bracket or is blank. If it isn't an emoji, its class is the script of its first character that has one.
+- A grapheme that has a script or is an emoji goes to the first provider on its list that covers all of it, or else to the first that lacks only optional code points, unless it's blank, or starts with a bracket or, with `pair_quotes`, one of the four marks. If it isn't an emoji, its class is the script of its first character that has one.
 - `uncovered` lists exactly the graphemes with no provider, in order, and nobody on their lists covers them, even without their optional code points.
 - `approximate` lists exactly the graphemes whose provider lacks one of their optional code points, in order.
 - The runs are those that `split` gives for the graphemes, so its rules for neutral clusters, brackets and blank clusters hold too.
+
+**`split_text` with `pair_quotes`**
+- Each grapheme that starts with “ ” ‘ or ’ and isn't blank is a bracket of the kind given above, unless it's a ’ whose nearest graphemes on both sides that aren't blank are Latin. Such an apostrophe keeps its role, and so does every grapheme that starts with none of the four.
+- The runs are those that `split` gives for those roles, so a quotation's marks get one provider whenever a pair of brackets would.
+- Adding or removing blank graphemes still never changes the provider of one that isn't blank, so long as the other graphemes stay the same.
 
 **Where the proofs stop**
 - The `unicode` package says where a grapheme ends and what a character's script is. The proofs take its word for those.
 - `split` is proved with `TextClass` as its class type. It runs the same code for yours, and is tested with two others.
 
 ## What's only tested or checked
-- Which characters are brackets, and which pair with which. All 64 pairs are compared with Unicode's, and every other character is tested not to be a bracket.
+- Which characters are brackets, and which pair with which. All 64 pairs are compared with Unicode's, and every other character is tested not to be a bracket without `pair_quotes`.
 - Which graphemes are emoji. Every character is tested alone, and every emoji with each selector and each skin tone that it can have.
 - Which code points are in the ready-made sets. Every one is compared with the ranges above and with Unicode's property.
 - Which error `Catalog.new` gives, and the name or the set in it.
 - Speed. Tests on long input would time out on a quadratic search for brackets, for neighbors or past blank clusters. The benchmark is run by hand.
 - An id that you pass to `name`, `covers` or `attracts_neutrals` is checked at run time when it's used, as an index is.
 
-`split` and `split_text` are also compared with a slow model, on 40,000 and 10,000 random inputs with neither set, and on 20,000 and 10,000 with the sets.
+`split` and `split_text` are also compared with a slow model, on 40,000 and 10,000 random inputs with neither set, and on 20,000 and 10,000 with the sets. Another 10,000 texts that are full of quotation marks are compared with and without `pair_quotes`.
