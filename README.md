@@ -50,10 +50,12 @@ Give an emoji font `attracts_neutrals: false`, or it will take the spaces and di
 demo/main.stet is a longer example, which splits its arguments. Build it with `stet build demo/main.stet`.
 
 ### Pairing quotation marks
-Quotation marks are neutral, so in `打开“a.txt”。` the opening one gets the font of 开 and the closing one that of `a.txt`. If your fonts cover the marks, ask for them to be paired, as the demo does:
+Quotation marks are neutral, so in `打开“a.txt”。` the opening one gets the font of 开 and the closing one that of `a.txt`. Ask for them to be paired, as the demo does:
 ```stet
-split = split_text(fonts, "打开“a.txt”。", pair_quotes: true)  // 打开“, a.txt and ”。
+split = split_text(fonts, "打开“a.txt”。", pair_quotes: true)
 ```
+With the demo's fonts, which cover the marks, the runs are Mincho `打开“`, Serif `a.txt` and Mincho `”。`.
+
 “ and ” (U+201C and U+201D) are then brackets of one kind, and ‘ and ’ (U+2018 and U+2019) of another. A grapheme is such a mark if its first code point is one, and it follows all the rules for brackets below. Straight quotes, guillemets and other marks don't change. The option is off by default, since languages such as German use these marks differently.
 
 ’ is also the apostrophe. Between two graphemes of the Latin script, as in `it’s`, it closes nothing and is treated as it is without the option. Any other ’ is a closing mark. That's a guess, and it has limits:
