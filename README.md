@@ -137,6 +137,8 @@ The time is linear in the input, times the number of providers that are tried, w
 ## What's proved
 `Catalog.new`, `split` and `split_text` always end and never panic, unless memory runs out.
 
+Below, the *best* of some providers is the first that covers all of a cluster, or else the first that lacks only optional symbols. A neighbor, or a strong cluster inside a pair, only counts if its provider attracts neutrals.
+
 **`Catalog.new`**
 - It fails exactly when two providers share a name, a list has an unknown name or a range runs backward.
 - A catalog has exactly the providers, the coverage, the lists and the two sets that it was given.
@@ -151,30 +153,32 @@ The time is linear in the input, times the number of providers that are tried, w
 - Adding or removing blank clusters never changes the provider of a cluster that isn't blank.
 
 **`split`, for the clusters that aren't blank**
-- A strong cluster goes to the first provider on its list that covers all of it, or else to the first that lacks only optional symbols. It's never approximate if one on its list covers all of it.
-- A neutral cluster or a pair of brackets goes to the first of its candidates in the table above that covers all of it, or else to the first that lacks only optional symbols.
+- A strong cluster goes to the best provider on its list. It's never approximate if one on its list covers all of it.
+- A neutral cluster or a pair of brackets goes to the best of its candidates in the table above.
 - A `:neutral` cluster stays in the run before it, if that run isn't all blank, and its provider covers all of the cluster and attracts neutrals.
-- A neutral cluster or a bracket only goes to a provider on its list or its partner's, or to a neighbor in the table or text inside its pair that attracts neutrals.
-- If such a neighbor covers all of a neutral cluster or a pair, then a neighbor gets it.
+- A neutral cluster or a bracket only gets a provider from its list, its partner's list, a neighbor or a strong cluster inside its pair.
+- If a neighbor covers all of a neutral cluster or a pair, then a neighbor gets it. Of the strong clusters inside a pair, only the first and the last are its neighbors.
 - The pairs of brackets are exactly those described above, and they never cross.
-- A pair has one provider if any on its lists, or any neighbor in the table or strong cluster inside that attracts neutrals, covers both brackets or lacks only optional symbols.
+- A pair gets one provider if any of its candidates covers both brackets, or lacks only their optional symbols.
 
 **`split_text`**
 - The runs spell out the text exactly, with the right byte offsets. None is empty or splits a grapheme, and adjacent ones never have the same provider.
 - No provider is given a code point that it lacks, unless that's ignorable or optional.
-- A grapheme that has a script or is an emoji goes to the first provider on its list that covers all of it, or else to the first that lacks only optional code points, unless it's blank, or starts with a bracket or, with `pair_quotes`, one of the four marks. If it isn't an emoji, its class is the script of its first character that has one.
+- A grapheme that has a script or is an emoji goes to the best provider on its list, unless it's blank or starts with a bracket. With `pair_quotes`, “ ” ‘ and ’ count as brackets here.
+- If a grapheme isn't an emoji, its class is the script of its first character that has one.
 - `uncovered` lists exactly the graphemes with no provider, in order, and nobody on their lists covers them, even without their optional code points.
 - `approximate` lists exactly the graphemes whose provider lacks one of their optional code points, in order.
 - The runs are those that `split` gives for the graphemes, so its rules for neutral clusters, brackets and blank clusters hold too.
 
 **`split_text` with `pair_quotes`**
-- Each grapheme that starts with “ ” ‘ or ’ and isn't blank is a bracket of the kind given above, unless it's a ’ whose nearest graphemes on both sides that aren't blank are Latin. Such an apostrophe keeps its role, and so does every grapheme that starts with none of the four.
-- The runs are those that `split` gives for those roles, so a quotation's marks get one provider whenever a pair of brackets would.
+- A grapheme that starts with “ ” ‘ or ’ is a bracket of the kind given above, unless it's blank or an apostrophe. An apostrophe is a ’ between two Latin graphemes, not counting blank ones.
+- Apostrophes, and graphemes that start with none of the four marks, have the same role as without the option.
+- The runs are those that `split` gives for those roles. So two marks that pair up get one provider whenever a pair of brackets would. They may not be the two that the writer meant: see the limits under "Pairing quotation marks".
 - Adding or removing blank graphemes still never changes the provider of one that isn't blank, so long as the other graphemes stay the same.
 
 **Where the proofs stop**
-- The `unicode` package says where a grapheme ends and what a character's script is. The proofs take its word for those.
-- `split` is proved with `TextClass` as its class type. It runs the same code for yours, and is tested with two others.
+- The `unicode` package says where a grapheme ends and what a character's script is. The proofs take its word for those. Which graphemes are emoji and which characters are brackets is only tested, as below.
+- `Catalog.new` and `split` are proved with `TextClass` as the class type. They run the same code for yours, and are tested with other types.
 
 ## What's only tested or checked
 - Which characters are brackets, and which pair with which. All 64 pairs are compared with Unicode's, and every other character is tested not to be a bracket without `pair_quotes`.
