@@ -7,6 +7,7 @@ import ./coverage { Coverage, Range, Symbol }
 // Spaces, digits, punctuation and most signs are `:script(:common)`.
 pub type TextClass = script(Script) | emoji
 
+const joiner: Char = '\u{200d}'
 const text_selector: Char = '\u{fe0e}'
 const emoji_selector: Char = '\u{fe0f}'
 const may_be_emoji = having("Emoji")
@@ -112,6 +113,13 @@ pub fn role_of(first: Symbol, class: TextClass) -> Role {
 
 // Whether the grapheme is meant to be drawn as an emoji, and not as text, as a bare © or 1 is.
 fn is_emoji(grapheme: Str) -> Bool {
+  spec chars = grapheme.chars.remaining()
+  claim result
+    == (chars.first() is some(first)
+      and may_be_emoji.has(symbol_of(first))
+      and not chars.has(text_selector)
+      and (asks_for_picture(chars) or joins_a_picture(chars)))
+
   var is_picture = false
   for (at, c) in unicode.char_indices(grapheme) {
     if c == text_selector or (at == 0 and not may_be_emoji.has(symbol_of(c))) { return false }
@@ -152,6 +160,17 @@ spec fn first_script(chars: [Char]) -> Script {
     first_script(chars[1..])
   } else {
     unicode.script(first)
+  }
+}
+
+// Skin tones are among the characters that are emoji by default.
+spec fn asks_for_picture(chars: [Char]) -> Bool {
+  any c in chars { c == emoji_selector or emoji_by_default.has(symbol_of(c)) }
+}
+
+spec fn joins_a_picture(chars: [Char]) -> Bool {
+  any i in 1..chars.size {
+    chars[i - 1] == joiner and may_be_emoji.has(symbol_of(chars[i]))
   }
 }
 

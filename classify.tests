@@ -95,6 +95,19 @@ test "a skin tone makes an emoji of every character that can have one" {
   }
 }
 
+test "any two pictures that are joined into one grapheme are an emoji, unless U+FE0E asks for text" {
+  set_time_limit(120s)
+  pictures = codes_having("Emoji").map(code => Char.of(u32(code)) else panic("it's a character"))
+  for first in pictures {
+    for second in pictures {
+      joined = "{first}\u{200d}{second}"
+      if unicode.grapheme_count(joined) > 1 { continue }
+      expect (joined, class_of(joined)) == (joined, :emoji)
+      expect (joined, class_of("{joined}\u{fe0e}")) == (joined, :script(:common))
+    }
+  }
+}
+
 fn role_alone(c: Char) -> Role { role_of(symbol_of(c), class_of("{c}")) }
 
 fn codes_having(property: Str) -> Set<Int> {

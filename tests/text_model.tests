@@ -33,6 +33,7 @@ const samples: List<Sample> = [
   Sample { text: "\u{10ffff}", class: :script(:unknown) },
   Sample { text: "👩", class: :emoji },
   Sample { text: "👩\u{200d}🔬", class: :emoji },
+  Sample { text: "👁\u{200d}🗨", class: :emoji },
   Sample { text: "🇯🇵", class: :emoji },
   Sample { text: "1\u{fe0f}\u{20e3}", class: :emoji },
   Sample { text: " ", role: :neutral },
@@ -44,6 +45,7 @@ const samples: List<Sample> = [
   Sample { text: "«", role: :neutral },
   Sample { text: "»", role: :neutral },
   Sample { text: "⌚\u{fe0e}", role: :neutral },
+  Sample { text: "👁\u{fe0e}\u{200d}🗨", role: :neutral },
   Sample { text: "(", role: :open('(') },
   Sample { text: "(\u{301}", role: :open('(') },
   Sample { text: "(\u{93f}", class: :script(:devanagari), role: :open('(') },
