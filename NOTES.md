@@ -14,10 +14,11 @@ In these rules, every provider covers the ignorable symbols. A blank cluster, wh
 6. A neutral cluster, such as a space, doesn't interrupt a run whose provider covers it, unless it's a paired bracket, the provider was set not to attract neutrals, or the run has only blank clusters.
 7. Paired brackets get the same provider if a preferred one, or one that a neighbor or any strong cluster inside offers, covers both, or lacks only optional symbols.
 8. A neutral cluster or a pair only uses its list if no neighbor in README.md's table covers all of it and attracts neutrals.
-9. Callers who give neither set of symbols get the same answers, from the same calls, as before there were sets.
+9. Callers who give neither set of symbols get the same answers, from the same calls, as before there were sets, apart from the graphemes that rule 13 makes emoji.
 10. Adding or removing blank clusters never changes the provider of a cluster that isn't blank.
 11. With `pair_quotes`, the two marks of a quotation get one provider whenever the rules for a pair of brackets find one.
-12. Callers who don't ask for `pair_quotes` get the same answers, from the same calls and at the same speed, as before there was that option.
+12. Callers who don't ask for `pair_quotes` get the same answers, from the same calls and at the same speed, as before there was that option, apart from the graphemes that rule 13 makes emoji.
+13. Pictures that are joined into one grapheme are an emoji, unless U+FE0E asks for text. That's a grapheme whose first character has Unicode's Emoji property, and in which U+200D is directly followed by a character that has it.
 
 ## Other rules
 - The neighbor before wins a tie.
@@ -35,5 +36,5 @@ In these rules, every provider covers the ignorable symbols. A blank cluster, wh
 - In text, quotation marks are neutral and aren't paired, since which one opens depends on the language. Only `pair_quotes` changes that, and only for “ ” and ‘ ’, which are two kinds of bracket.
 - With `pair_quotes`, a ’ is an apostrophe if the nearest graphemes on both sides that aren't blank have the class `:script(:latin)`. It then has the role that it has without the option. Any other ’ is a closing mark.
 - In text, private-use and unassigned characters are strong, and their class is `:script(:unknown)`.
-- In text, a grapheme is an emoji if Unicode shows its first character as one by default, or if U+FE0F or a skin tone asks for that. U+FE0E makes it text. A picture that's text by default isn't an emoji otherwise.
+- In text, a grapheme is an emoji exactly when its first character has the Emoji property, it has no U+FE0E, and it has one of these: a character that Unicode shows as an emoji by default (a skin tone is one), U+FE0F, or U+200D directly followed by a character with the Emoji property.
 - In text, the two sets don't change a grapheme's class, so a space with a Mongolian variation selector is Mongolian.

@@ -45,7 +45,12 @@ Fonts often leave out line breaks, joiners and variation selectors, so give the 
 | `optional` | Those that pick a variant: U+180B–180D, U+180F, U+FE00–FE0D, U+E0020–E007F and U+E0100–E01EF. | It only gets the grapheme if no candidate covers all of it. The result's `approximate` then lists the grapheme. |
 | `ignorable` | Unicode's other default ignorable code points, and U+0009–000D, U+0085, U+2028 and U+2029. | Nothing changes, and nothing is reported. U+FE0E and U+FE0F still decide what's an emoji. |
 
-Give an emoji font `attracts_neutrals: false`, or it will take the spaces and digits that follow an emoji. Put it at the end of `last_resort` too, since a picture that's text by default, such as 🕵, isn't of the class `:emoji`.
+A grapheme is an emoji if its first character *can be one* (it has Unicode's Emoji property), it has no U+FE0E, and it has one of these:
+- A character that's an emoji by default, such as 😀 or a skin tone.
+- U+FE0F.
+- U+200D directly followed by a character that can be one, as in 🏳 U+200D ⚧.
+
+Give an emoji font `attracts_neutrals: false`, or it will take the spaces and digits that follow an emoji. Put it at the end of `last_resort` too, since a picture that's text by default, such as 🕵, isn't of the class `:emoji` by itself.
 
 demo/main.stet is a longer example, which splits its arguments. Build it with `stet build demo/main.stet`.
 
@@ -165,6 +170,7 @@ Below, the *best* of some providers is the first that covers all of a cluster, o
 - The runs spell out the text exactly, with the right byte offsets. None is empty or splits a grapheme, and adjacent ones never have the same provider.
 - No provider is given a code point that it lacks, unless that's ignorable or optional.
 - A grapheme that has a script or is an emoji goes to the best provider on its list, unless it's blank or starts with a bracket. With `pair_quotes`, “ ” ‘ and ’ count as brackets here.
+- A grapheme's class is `:emoji` exactly when the rule under "Splitting text" says so, which includes joined pictures.
 - If a grapheme isn't an emoji, its class is the script of its first character that has one.
 - `uncovered` lists exactly the graphemes with no provider, in order, and nobody on their lists covers them, even without their optional code points.
 - `approximate` lists exactly the graphemes whose provider lacks one of their optional code points, in order.
@@ -177,12 +183,12 @@ Below, the *best* of some providers is the first that covers all of a cluster, o
 - Adding or removing blank graphemes still never changes the provider of one that isn't blank, so long as the other graphemes stay the same.
 
 **Where the proofs stop**
-- The `unicode` package says where a grapheme ends and what a character's script is. The proofs take its word for those. Which graphemes are emoji and which characters are brackets is only tested, as below.
+- The `unicode` package says where a grapheme ends and what a character's script is. The proofs take its word for those. Which characters can be emoji or are emoji by default, and which are brackets, is only tested, as below.
 - `Catalog.new` and `split` are proved with `TextClass` as the class type. They run the same code for yours, and are tested with other types.
 
 ## What's only tested or checked
 - Which characters are brackets, and which pair with which. All 64 pairs are compared with Unicode's, and every other character is tested not to be a bracket without `pair_quotes`.
-- Which graphemes are emoji. Every character is tested alone, and every emoji with each selector and each skin tone that it can have.
+- Which characters can be emoji, and which are by default. Every character is tested alone, every emoji with each selector and each skin tone that it can have, and every two that U+200D joins into one grapheme.
 - Which code points are in the ready-made sets. Every one is compared with the ranges above and with Unicode's property.
 - Which error `Catalog.new` gives, and the name or the set in it.
 - Speed. Tests on long input would time out on a quadratic search for brackets, for neighbors or past blank clusters. The benchmark is run by hand.

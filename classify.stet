@@ -120,10 +120,22 @@ fn is_emoji(grapheme: Str) -> Bool {
       and not chars.has(text_selector)
       and (asks_for_picture(chars) or joins_a_picture(chars)))
 
-  var is_picture = false
-  for (at, c) in unicode.char_indices(grapheme) {
-    if c == text_selector or (at == 0 and not may_be_emoji.has(symbol_of(c))) { return false }
+  first = grapheme.chars.first() else return false
+  if not may_be_emoji.has(symbol_of(first)) { return false }
+
+  var is_picture = false, follows_joiner = false
+  for c in grapheme.chars {
+    spec seen = chars[..chars.size - _rest.chars.remaining().size]
+
+    invariant chars == seen + _rest.chars.remaining()
+    invariant not seen.has(text_selector)
+    invariant follows_joiner == (seen.last() == joiner)
+    invariant is_picture == (asks_for_picture(seen) or joins_a_picture(seen))
+
+    if c == text_selector { return false }
     if c == emoji_selector or emoji_by_default.has(symbol_of(c)) { is_picture = true }
+    if follows_joiner and may_be_emoji.has(symbol_of(c)) { is_picture = true }
+    follows_joiner = c == joiner
   }
 
   is_picture

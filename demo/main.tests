@@ -36,7 +36,7 @@ test "the demo gives both marks of a quotation one font" {
     """
 }
 
-test "a picture that's text by default goes to the only font that has it" {
+test "a picture goes to the only font that has it, even if it's text by default" {
   catalog = fonts()
   [run] = split_text(catalog, each("🕵", "👁\u{200d}🗨", " 🏽", "😀\u{fe0e}")).runs
     else panic("one grapheme is one run")
