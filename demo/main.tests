@@ -1,4 +1,6 @@
+import shlex
 import system { FakeStdout }
+import server/scenarios { CommandResult, run_command }
 
 test "the demo prints each run, and then what no font has" {
   var stdout = FakeStdout.new()
@@ -51,4 +53,44 @@ test "no character that some font has is reported as missing" {
       expect (c, split_text(catalog, "{c}").uncovered.size) == (c, 0)
     }
   }
+}
+
+// Runs the demo with arguments that have exactly these bytes.
+fn run_demo(arguments: [List<u8>]) -> CommandResult {
+  words = arguments.map(bytes => system.decode_file_name(bytes))
+  run_command(shlex.join(words.map(word => word[..])))
+}
+
+fn refusal(position: Int) -> CommandResult {
+  CommandResult { exit_code: 1, stderr: "argument {position} isn't UTF-8\n" }
+}
+
+test "the demo refuses the first argument that isn't UTF-8, and prints no runs" with scenarios {
+  scenarios.run(main, autostart: false, () => {
+    expect run_demo([[0x63, 0x61, 0x66, 0xe9, 0x20, 0xd7, 0x90]]) == refusal(1)
+    expect run_demo([['a'], [0xd7]]) == refusal(2)
+    expect run_demo([[], ['a'], [0xd7], [0x90]]) == refusal(3)
+  })
+}
+
+test "the demo splits an argument with U+10FEE9 as it was given" with scenarios {
+  scenarios.run(main, autostart: false, () => {
+    expect run_demo([[0xf4, 0x8f, 0xbb, 0xa9, 0x20, 0xd7, 0x90]]) == CommandResult {
+      stdout: """
+        (none) "\u{10fee9}"
+        Serif  " "
+        (none) "א"
+        No font has \u{10fee9}, at byte 0
+        No font has א, at byte 5
+
+        """,
+    }
+  })
+}
+
+test "the demo doesn't refuse U+FFFD" with scenarios {
+  scenarios.run(main, autostart: false, () => {
+    expect run_demo([[0xef, 0xbf, 0xbd]])
+      == CommandResult { stdout: "(none) \"\u{fffd}\"\nNo font has \u{fffd}, at byte 0\n" }
+  })
 }
