@@ -94,3 +94,58 @@ test "the demo doesn't refuse U+FFFD" with scenarios {
       == CommandResult { stdout: "(none) \"\u{fffd}\"\nNo font has \u{fffd}, at byte 0\n" }
   })
 }
+
+// `private` is one of the 256 characters from U+10FE00, and `high` is a byte from 0x80 up.
+type Piece = sample(u8) | private(u8) | high(u8)
+
+// None has a line break, so each run is printed on one line.
+const samples: List<Text> = ["a", " ", "\t", "\"", "é", "א", "東", "\u{e0100}", "\u{fffd}", "😀"]
+
+fn bytes_of(piece: Piece) -> List<u8> {
+  match piece {
+    :sample(pick) => copy samples[Int(pick) % samples.size].bytes
+    :private(low) => "{Char.of(0x10fe00 + u32(low)) else panic("it's a character")}".into_bytes()
+    :high(byte) => [byte | 0x80]
+  }
+}
+
+test "the demo spells out each argument byte for byte, or else refuses" (drawn: List<List<Piece>>)
+    with scenarios {
+  arguments = drawn.map(pieces => pieces.flat_map(piece => bytes_of(piece)))
+  scenarios.run(main, autostart: false, () => {
+    if arguments.find_where(bytes => bytes.utf8() is none) is some(at) {
+      expect run_demo(arguments) == refusal(at + 1)
+    }
+
+    // Most long arguments have a stray byte, so they're also tried without any.
+    valid = drawn.map(pieces => {
+      pieces.filter(piece => piece is not :high(_)).flat_map(piece => bytes_of(piece))
+    })
+
+    var stdout = ""
+    for argument in valid {
+      printed = run_demo([argument]).stdout
+      expect_spelled_out(printed, argument)
+      stdout.add(printed)
+    }
+
+    if not valid.is_empty() { expect run_demo(valid) == CommandResult { stdout } }
+  })
+}
+
+// The runs add up to the argument, and each grapheme that's reported is at its offset there.
+fn expect_spelled_out(printed: Str, argument: [u8]) {
+  var spelled = ""
+  for line in printed.lines() {
+    if (line.strip_prefix("No font has ") else line.strip_prefix("The font for ")) is some(report) {
+      (grapheme, rest) = report.trim_suffix(", is approximate").cut_text(", at byte ")
+      offset = (rest else "").to_int() else panic("a report has an offset")
+      expect argument.slice(offset, offset + grapheme.size) == grapheme.bytes
+    } else {
+      quoted = line.cut('"').1 else panic("a run is in quotes")
+      spelled.add(quoted.trim_suffix("\""))
+    }
+  }
+
+  expect spelled.bytes == argument
+}
