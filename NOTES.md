@@ -19,6 +19,7 @@ In these rules, every provider covers the ignorable symbols. A blank cluster, wh
 11. With `pair_quotes`, the two marks of a quotation get one provider whenever the rules for a pair of brackets find one.
 12. Callers who don't ask for `pair_quotes` get the same answers, from the same calls and at the same speed, as before there was that option, apart from the graphemes that rule 13 makes emoji.
 13. Pictures that are joined into one grapheme are an emoji, unless U+FE0E asks for text. That's a grapheme whose first character has Unicode's Emoji property, and in which U+200D is directly followed by a character that has it.
+14. The demo's runs spell out each argument byte for byte, and its offsets are into that argument, or else it refuses.
 
 ## Other rules
 - The neighbor before wins a tie.

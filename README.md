@@ -52,7 +52,7 @@ A grapheme is an emoji if its first character *can be one* (it has Unicode's Emo
 
 Give an emoji font `attracts_neutrals: false`, or it will take the spaces and digits that follow an emoji. Put it at the end of `last_resort` too, since a picture that's text by default, such as 🕵, isn't of the class `:emoji` by itself.
 
-demo/main.stet is a longer example, which splits its arguments. Build it with `stet build demo/main.stet`.
+demo/main.stet is a longer example, which splits its arguments, byte for byte as they were given. If one isn't UTF-8, it prints no runs, gives the first such argument's position on standard error, and exits with 1. Build it with `stet build demo/main.stet`.
 
 ### Pairing quotation marks
 Quotation marks are neutral, so in `打开“a.txt”。` the opening one gets the font of 开 and the closing one that of `a.txt`. Ask for them to be paired, as the demo does:
@@ -191,6 +191,7 @@ Below, the *best* of some providers is the first that covers all of a cluster, o
 - Which characters can be emoji, and which are by default. Every character is tested alone, every emoji with each selector and each skin tone that it can have, and every two that U+200D joins into one grapheme.
 - Which code points are in the ready-made sets. Every one is compared with the ranges above and with Unicode's property.
 - Which error `Catalog.new` gives, and the name or the set in it.
+- That the demo's runs spell out its arguments, and that it refuses those that aren't UTF-8.
 - Speed. Tests on long input would time out on a quadratic search for brackets, for neighbors or past blank clusters. The benchmark is run by hand.
 - An id that you pass to `name`, `covers` or `attracts_neutrals` is checked at run time when it's used, as an index is.
 

@@ -52,8 +52,21 @@ fn print_runs(catalog: Catalog<TextClass>, text: Str) {
   }
 }
 
-fn main() {
+fn main() -> u8 {
+  // An argument's own text has escapes for stray bytes and for some private-use characters, so this
+  // starts from its exact bytes. They're all checked before anything is printed.
+  var texts = List<Text>()
+  for at, argument in Env.args() {
+    text = argument.exact_bytes().into_text() else {
+      Log.line("argument {at + 1} isn't UTF-8")
+      return 1
+    }
+
+    texts.push(text)
+  }
+
   catalog = fonts()
-  if Env.args().is_empty() { print_runs(catalog, sample) }
-  for argument in Env.args() { print_runs(catalog, argument.utf8_lossy()) }
+  if texts.is_empty() { print_runs(catalog, sample) }
+  for text in texts { print_runs(catalog, text) }
+  0
 }
