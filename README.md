@@ -68,7 +68,7 @@ With the demo's fonts, which cover the marks, the runs are Mincho `打开“`, S
 - Blank graphemes (see below) are passed over, since they never change another's provider. So `it’s` keeps its apostrophe if it has a soft hyphen, but a ’ that ends a line after a Latin letter doesn't close if the next line starts with one. The same goes for a tab.
 
 ## Your own symbols, classes and clusters
-A symbol is any u32, and a class is any type that can be a Map's key.
+A symbol is any u32. A class is any type that can be a Map's key and owns its data, such as an integer, `Text`, or a variant, a tuple or a record of those. One that borrows, such as `Str`, a slice or a record that holds either, won't do, so use `Text` for a class that's a name.
 ```stet
 import text/fallback { Catalog, Cluster, Provider, Range, Symbol }
 

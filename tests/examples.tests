@@ -176,3 +176,15 @@ test "neutral clusters pass over a provider that doesn't attract them" {
   expect shown("e (e) A") == "E<e>U< (>E<e>U<) A>"
   expect shown("e e") == "E<e>S< >E<e>"
 }
+
+test "a class can be a name, as a Text" {
+  ranges: List<Range> = [Range { first: 0, last: 9 }]
+  providers = [Provider { name: "Ann", ranges }, Provider { name: "Luc", ranges }]
+  var preferences = Map<Text, List<Text>>()
+  preferences["fr"] = ["Luc"]
+  voices = Catalog.new(providers, preferences, ["Ann"])
+
+  symbols: List<Symbol> = [1]
+  sounds: List<Cluster<Text>> = [Cluster { symbols, class: "fr" }, Cluster { symbols, class: "en" }]
+  expect fallback.split(voices, sounds).runs.map(run => run.provider) == [1, 0]
+}
