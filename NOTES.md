@@ -1,7 +1,7 @@
 # Notes
 
 ## Open questions
-- **Should a line break after ’ make it a closing mark?** With `pair_quotes`, the ticket makes ’ an apostrophe only if the graphemes just before and after it are Latin. If a blank grapheme counted as one of those, adding a soft hyphen to `it’s` would change the providers of the marks around it, which rule 10 forbids. Here rule 10 wins, and blank graphemes are passed over. The cost is that with the ready-made sets, the ’ in `‘yes’` doesn't close if only a line break or a tab separates it from another Latin letter.
+None.
 
 ## Rules that must always hold
 In these rules, every provider covers the ignorable symbols. A blank cluster, which has symbols and only ignorable ones, isn't strong, neutral or a bracket, whatever its role. With `pair_quotes`, the marks “ ” ‘ ’ are brackets, apart from a ’ that's an apostrophe.
@@ -31,7 +31,6 @@ In these rules, every provider covers the ignorable symbols. A blank cluster, wh
 - A cluster with no symbols is accepted, and every provider covers it. It isn't blank.
 - A cluster of only optional symbols isn't blank either, and may go to a provider that has none of them.
 - A provider with no ranges, an empty list and a name that's repeated within a list are all accepted.
-- In text, brackets pair across paragraphs.
 - In text, a grapheme is a bracket if its first code point is one, even if it has a script, as Tibetan's brackets do.
 - In text, canonically equivalent brackets are of one kind, so U+2329 pairs with U+3009. A fullwidth bracket doesn't pair with an ASCII one.
 - In text, quotation marks are neutral and aren't paired, since which one opens depends on the language. Only `pair_quotes` changes that, and only for “ ” and ‘ ’, which are two kinds of bracket.

@@ -67,6 +67,13 @@ With the demo's fonts, which cover the marks, the runs are Mincho `打开“`, S
 - An apostrophe that isn't between two Latin graphemes ends a quotation early. In `‘dogs’ tails’`, ‘ pairs with the first ’, and the last has no partner.
 - Blank graphemes (see below) are passed over, since they never change another's provider. So `it’s` keeps its apostrophe if it has a soft hyphen, but a ’ that ends a line after a Latin letter doesn't close if the next line starts with one. The same goes for a tab.
 
+### Limits in text
+- **Brackets and quotation marks pair across lines and paragraphs,** so one that's left open, as in `:(`, can spoil a later pair. A ’ at the end of a line can leave one open, as above. Split each paragraph by itself to confine the harm.
+- **A ‘ that's used as a letter opens a quotation,** with `pair_quotes`, and that can break a pair of parentheses. In `Hawai‘i (dogs’ 東)` it pairs with the apostrophe, so `(` and `)` can get different fonts. Write the letter as ʻ (U+02BB), or leave the option off.
+- **Text isn't normalized.** A font that has é but not U+0301 doesn't cover `e` with U+0301. To compose such letters, call `unicode.nfc` first. The offsets are then into its result.
+- **The Arabic tatweel (U+0640) is neutral.** After a Latin word it can get that word's font, and not that of the letters that it joins. To avoid that, leave it out of the ranges of the fonts that you don't use for Arabic.
+- **Digits and punctuation stay in a font that was only brought in for one sign,** as `14` stays in the font of 〜 in `Room 12〜14`. If a font is only for signs, give it `attracts_neutrals: false`. If it's for text too, add it again under another name with that setting, and list that for `:script(:common)`, after your main font. That helps unless the sign gets the font from a neighbor.
+
 ## Your own symbols, classes and clusters
 A symbol is any u32. A class is any type that can be a Map's key and owns its data, such as an integer, `Text`, or a variant, a tuple or a record of those. One that borrows, such as `Str`, a slice or a record that holds either, won't do, so use `Text` for a class that's a name.
 ```stet
@@ -191,6 +198,7 @@ Below, the *best* of some providers is the first that covers all of a cluster, o
 - Which characters can be emoji, and which are by default. Every character is tested alone, every emoji with each selector and each skin tone that it can have, and every two that U+200D joins into one grapheme.
 - Which code points are in the ready-made sets. Every one is compared with the ranges above and with Unicode's property.
 - Which error `Catalog.new` gives, and the name or the set in it.
+- The examples under "Limits in text", and what a caller can do about each.
 - That the demo's runs spell out its arguments, and that it refuses those that aren't UTF-8.
 - Speed. Tests on long input would time out on a quadratic search for brackets, for neighbors or past blank clusters. The benchmark is run by hand.
 - An id that you pass to `name`, `covers` or `attracts_neutrals` is checked at run time when it's used, as an index is.
