@@ -1,11 +1,12 @@
 // Worked examples of pictures that are joined by U+200D.
 
 import fallback { Catalog, Provider, Range }
-import fallback/text { TextClass, ignorable, optional, split_text }
+import fallback/text { TextClass, ignorable, optional }
+import ./helpers { range, shown }
 
 // Both fonts cover everything here, so only a grapheme's class decides between them.
 fn fonts(has_sets: Bool) -> Catalog<TextClass> {
-  ranges: List<Range> = [Range { first: 0x20, last: 0x1faff }]
+  ranges: List<Range> = [range(0x20, 0x1faff)]
   providers = [
     Provider { name: "Plain", ranges },
     Provider { name: "Color", ranges, attracts_neutrals: false },
@@ -24,16 +25,7 @@ fn fonts(has_sets: Bool) -> Catalog<TextClass> {
 fn expect_runs(text: Str, expected: Str) {
   catalog = fonts(has_sets: each(false, true))
   joined = text.replace("+", "\u{200d}")
-  split = split_text(catalog, joined, pair_quotes: each(false, true))
-  expect split.uncovered.is_empty() and split.approximate.is_empty()
-
-  var shown = ""
-  for run in split.runs {
-    id = run.provider else panic("nothing is uncovered")
-    shown.add("{catalog.name(id)}<{run.text}>")
-  }
-
-  expect shown == expected.replace("+", "\u{200d}")
+  expect shown(joined, catalog, pair_quotes: each(false, true)) == expected.replace("+", "\u{200d}")
 }
 
 test "joined pictures are an emoji, though each is text by default" {

@@ -1,10 +1,10 @@
-// The limits that README.md warns of, each with what it tells a caller to do.
+// The limits that README.md warns of, each with what it tells a caller to do. They have
+// `pair_quotes` on, as the demo does.
 
 import fallback { Catalog, Provider, Range }
 import unicode
-import fallback/text { TextClass, ignorable, optional, split_text }
-
-fn range(first: u32, last: u32) -> Range { Range { first, last } }
+import fallback/text { TextClass, ignorable, optional }
+import ./helpers { paired, range, shown }
 
 const western: List<Range> = [range(0x20, 0x2ff), range(0x2018, 0x201d)]
 const japanese: List<Range> = western + [range(0x3000, 0x9fff)]
@@ -28,51 +28,44 @@ fn fonts(has_tatweel: Bool = true, for_common: [Text] = []) -> Catalog<TextClass
   }
 }
 
-fn shown(text: Str, catalog: Catalog<TextClass> = fonts(), pair_quotes: Bool = true) -> Text {
-  var out = ""
-  for run in split_text(catalog, text, pair_quotes).runs {
-    out.add("{if run.provider is some(id) { catalog.name(id) } else { "?" }}<{run.text}>")
-  }
-
-  out
-}
-
 test "a bracket that's left open spoils a quotation in a later paragraph" {
-  expect shown(":(\n\n東“1) a”東") == "Mincho<:(\n\n東“1) >Serif<a”>Mincho<東>"
-  expect shown("東“1) a”東") == "Mincho<東“1) >Serif<a>Mincho<”東>"
+  expect paired(":(\n\n東“1) a”東", fonts()) == "Mincho<:(\n\n東“1) >Serif<a”>Mincho<東>"
+  expect paired("東“1) a”東", fonts()) == "Mincho<東“1) >Serif<a>Mincho<”東>"
 }
 
 test "a ’ at the end of a line leaves a quotation open, which spoils a later pair" {
-  expect shown("東‘yes’\nNo (dogs’ 東)") == "Mincho<東‘>Serif<yes’\nNo (dogs>Mincho<’ 東)>"
-  expect shown("東‘yes’\n") == "Mincho<東‘>Serif<yes>Mincho<’\n>"
-  expect shown("No (dogs’ 東)") == "Serif<No (dogs’ >Mincho<東>Serif<)>"
+  expect paired("東‘yes’\nNo (dogs’ 東)", fonts())
+    == "Mincho<東‘>Serif<yes’\nNo (dogs>Mincho<’ 東)>"
+  expect paired("東‘yes’\n", fonts()) == "Mincho<東‘>Serif<yes>Mincho<’\n>"
+  expect paired("No (dogs’ 東)", fonts()) == "Serif<No (dogs’ >Mincho<東>Serif<)>"
 }
 
 test "a ‘ that's used as a letter can break a pair of parentheses" {
   text = "Hawai‘i (dogs’ 東)"
-  expect shown(text) == "Serif<Hawai‘i (dogs’ >Mincho<東)>"
-  expect shown(text, pair_quotes: false) == "Serif<Hawai‘i (dogs’ >Mincho<東>Serif<)>"
-  expect shown("Hawai\u{2bb}i (dogs’ 東)") == "Serif<Hawai\u{2bb}i (dogs’ >Mincho<東>Serif<)>"
+  expect paired(text, fonts()) == "Serif<Hawai‘i (dogs’ >Mincho<東)>"
+  expect shown(text, fonts()) == "Serif<Hawai‘i (dogs’ >Mincho<東>Serif<)>"
+  expect paired("Hawai\u{2bb}i (dogs’ 東)", fonts())
+    == "Serif<Hawai\u{2bb}i (dogs’ >Mincho<東>Serif<)>"
 }
 
 test "text isn't normalized" {
-  expect shown("cafe\u{301}") == "Serif<caf>?<e\u{301}>"
-  expect shown(unicode.nfc("cafe\u{301}")) == "Serif<caf\u{e9}>"
+  expect paired("cafe\u{301}", fonts()) == "Serif<caf>?<e\u{301}> uncovered 3"
+  expect paired(unicode.nfc("cafe\u{301}"), fonts()) == "Serif<caf\u{e9}>"
 }
 
 test "a tatweel follows a Latin word, if that word's font has it" {
   text = "PDF\u{640}\u{627}\u{62a}"
-  expect shown(text) == "Serif<PDF\u{640}>Naskh<\u{627}\u{62a}>"
-  expect shown(text, fonts(has_tatweel: false)) == "Serif<PDF>Naskh<\u{640}\u{627}\u{62a}>"
+  expect paired(text, fonts()) == "Serif<PDF\u{640}>Naskh<\u{627}\u{62a}>"
+  expect paired(text, fonts(has_tatweel: false)) == "Serif<PDF>Naskh<\u{640}\u{627}\u{62a}>"
 }
 
 test "digits stay in a font that was brought in for one sign, if it attracts neutrals" {
-  expect shown("Room 12〜14.") == "Serif<Room 12>Mincho<〜14.>"
+  expect paired("Room 12〜14.", fonts()) == "Serif<Room 12>Mincho<〜14.>"
 
   with_signs = fonts(for_common: ["Serif", "Signs"])
-  expect shown("Room 12〜14.", with_signs) == "Serif<Room 12>Signs<〜>Serif<14.>"
-  expect shown("東12〜14", with_signs) == "Mincho<東12〜14>"
+  expect paired("Room 12〜14.", with_signs) == "Serif<Room 12>Signs<〜>Serif<14.>"
+  expect paired("東12〜14", with_signs) == "Mincho<東12〜14>"
 
   // Here the sign gets Mincho from its neighbor, and not from its list.
-  expect shown("Room 12〜14 東", with_signs) == "Serif<Room 12>Mincho<〜14 東>"
+  expect paired("Room 12〜14 東", with_signs) == "Serif<Room 12>Mincho<〜14 東>"
 }

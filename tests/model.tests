@@ -2,6 +2,7 @@
 
 import fallback { Catalog, Cluster, Provider, Range, Role, Run, Split, Symbol }
 import random
+import ./helpers
 
 // Everything is small, so that the providers often overlap and the brackets often pair.
 const provider_count = 5
@@ -71,21 +72,23 @@ test "removing blank clusters doesn't change the provider of any other" {
   }
 }
 
-fn providers_in(world: World) -> List<Size?> {
-  actual(world).runs.flat_map(run => List.filled(run.end - run.start, run.provider))
-}
+fn providers_in(world: World) -> List<Size?> { helpers.given(actual(world)) }
 
-fn actual(world: World) -> Split {
-  var preferences = Map<Int, List<Text>>()
-  for class, list in world.lists { preferences[class] = list.map(id => "{id}") }
-  catalog = Catalog.new(
+// The catalog that a world describes. `classes` has the class that each of its lists is for.
+pub fn catalog_of<Class: Key + Owned + Copy>(world: World, classes: [Class]) -> Catalog<Class> {
+  var preferences = Map<Class, List<Text>>()
+  for i, list in world.lists { preferences[classes[i]] = list.map(id => "{id}") }
+  Catalog.new(
     world.providers,
     preferences,
     world.last_resort.map(id => "{id}"),
     world.ignorable,
     world.optional,
   )
+}
 
+fn actual(world: World) -> Split {
+  catalog = catalog_of(world, List.filled_by(world.lists.size, class => Int(class)))
   var clusters = List<Cluster<Int>>()
   for piece in world.pieces {
     clusters.push(Cluster { symbols: piece.symbols, class: piece.class, role: piece.role })

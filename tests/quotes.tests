@@ -1,9 +1,8 @@
 // Worked examples of `pair_quotes`.
 
 import fallback { Catalog, Provider, Range }
-import fallback/text { TextClass, TextSplit, ignorable, optional, split_text }
-
-fn range(first: u32, last: u32) -> Range { Range { first, last } }
+import fallback/text { TextClass, ignorable, optional }
+import ./helpers { paired, range, shown }
 
 fn fonts(ignored: [Range] = ignorable) -> Catalog<TextClass> {
   western = [range(0x20, 0xff), range(0x2018, 0x201d)]
@@ -20,77 +19,61 @@ fn fonts(ignored: [Range] = ignorable) -> Catalog<TextClass> {
   }
 }
 
-// Writes each run, with ? for no provider, and then the byte offset of each approximate grapheme.
-fn shown(split: TextSplit) -> Text {
-  catalog = fonts()
-  var out = ""
-  for run in split.runs {
-    out.add("{if run.provider is some(id) { catalog.name(id) } else { "?" }}<{run.text}>")
-  }
-
-  for grapheme in split.approximate { out.add(" approximate {grapheme.start}") }
-  out
-}
-
-fn paired(text: Str, catalog: Catalog<TextClass> = fonts()) -> Text {
-  shown(split_text(catalog, text, pair_quotes: true))
-}
-
 test "both marks get the font of the text around them, but only with the option" {
   text = "打开“a.txt”。"
-  expect paired(text) == "Song<打开“>Serif<a.txt>Song<”。>"
-  expect shown(split_text(fonts(), text)) == "Song<打开“>Serif<a.txt”>Song<。>"
-  expect paired("He said “東京” twice") == "Serif<He said “>Song<東京>Serif<” twice>"
+  expect paired(text, fonts()) == "Song<打开“>Serif<a.txt>Song<”。>"
+  expect shown(text, fonts()) == "Song<打开“>Serif<a.txt”>Song<。>"
+  expect paired("He said “東京” twice", fonts()) == "Serif<He said “>Song<東京>Serif<” twice>"
 }
 
 test "an apostrophe between Latin graphemes closes nothing" {
-  expect paired("東‘it’s’東") == "Song<東‘>Serif<it’s>Song<’東>"
-  expect paired("東‘é’à’東") == "Song<東‘>Serif<é’à>Song<’東>"
+  expect paired("東‘it’s’東", fonts()) == "Song<東‘>Serif<it’s>Song<’東>"
+  expect paired("東‘é’à’東", fonts()) == "Song<東‘>Serif<é’à>Song<’東>"
 }
 
 test "any other ’ closes, even at the end of a word" {
-  expect paired("a‘東’s") == "Serif<a‘>Song<東>Serif<’s>"
-  expect paired("東‘dogs’ tails’東") == "Song<東‘>Serif<dogs>Song<’ >Serif<tails’>Song<東>"
-  expect paired("東‘a’1") == "Song<東‘>Serif<a>Song<’1>"
-  expect paired("東‘a’") == "Song<東‘>Serif<a>Song<’>"
-  expect paired("’a") == "Serif<’a>"
+  expect paired("a‘東’s", fonts()) == "Serif<a‘>Song<東>Serif<’s>"
+  expect paired("東‘dogs’ tails’東", fonts()) == "Song<東‘>Serif<dogs>Song<’ >Serif<tails’>Song<東>"
+  expect paired("東‘a’1", fonts()) == "Song<東‘>Serif<a>Song<’1>"
+  expect paired("東‘a’", fonts()) == "Song<東‘>Serif<a>Song<’>"
+  expect paired("’a", fonts()) == "Serif<’a>"
 }
 
 test "the other three marks are brackets even between Latin graphemes" {
-  expect paired("東“a”b") == "Song<東“>Serif<a>Song<”>Serif<b>"
-  expect paired("a“b東”") == "Serif<a“b>Song<東>Serif<”>"
-  expect paired("a‘b東’") == "Serif<a‘b>Song<東>Serif<’>"
+  expect paired("東“a”b", fonts()) == "Song<東“>Serif<a>Song<”>Serif<b>"
+  expect paired("a“b東”", fonts()) == "Serif<a“b>Song<東>Serif<”>"
+  expect paired("a‘b東’", fonts()) == "Serif<a‘b>Song<東>Serif<’>"
 }
 
 test "quotations nest" {
-  expect paired("東“a‘東’b”") == "Song<東“>Serif<a‘>Song<東>Serif<’b>Song<”>"
+  expect paired("東“a‘東’b”", fonts()) == "Song<東“>Serif<a‘>Song<東>Serif<’b>Song<”>"
 }
 
 test "a font with only one of the marks gets neither" {
-  expect paired("я“東”") == "Slavic<я>Song<“東”>"
+  expect paired("я“東”", fonts()) == "Slavic<я>Song<“東”>"
 }
 
 test "other marks don't pair, and nor do those of different kinds" {
-  expect paired("東\"a\"") == "Song<東\">Serif<a\">"
-  expect paired("東«a»") == "Song<東«>Serif<a»>"
-  expect paired("東“a’") == "Song<東“>Serif<a’>"
-  expect paired("東‚a’") == "Song<東‚>Serif<a’>"
+  expect paired("東\"a\"", fonts()) == "Song<東\">Serif<a\">"
+  expect paired("東«a»", fonts()) == "Song<東«>Serif<a»>"
+  expect paired("東“a’", fonts()) == "Song<東“>Serif<a’>"
+  expect paired("東‚a’", fonts()) == "Song<東‚>Serif<a’>"
 }
 
 test "a quotation and a pair of brackets never cross" {
-  expect paired("a(東“b)東”") == "Serif<a(>Song<東“>Serif<b)>Song<東”>"
-  expect paired("a“東(b”東)") == "Serif<a“>Song<東(>Serif<b”>Song<東)>"
+  expect paired("a(東“b)東”", fonts()) == "Serif<a(>Song<東“>Serif<b)>Song<東”>"
+  expect paired("a“東(b”東)", fonts()) == "Serif<a“>Song<東(>Serif<b”>Song<東)>"
 }
 
 test "a grapheme is a mark if its first code point is one" {
-  expect paired("東“\u{fe01}a”\u{fe01}")
+  expect paired("東“\u{fe01}a”\u{fe01}", fonts())
     == "Song<東“\u{fe01}>Serif<a>Song<”\u{fe01}> approximate 3 approximate 10"
 }
 
 test "a blank grapheme beside an apostrophe changes no provider" {
   blank = each("\u{ad}", "\u{200b}", "\n", "\u{61c}\t")
-  expect paired("東‘it{blank}’s’東") == "Song<東‘>Serif<it{blank}’s>Song<’東>"
-  expect paired("東‘it’{blank}s’東") == "Song<東‘>Serif<it’{blank}s>Song<’東>"
+  expect paired("東‘it{blank}’s’東", fonts()) == "Song<東‘>Serif<it{blank}’s>Song<’東>"
+  expect paired("東‘it’{blank}s’東", fonts()) == "Song<東‘>Serif<it’{blank}s>Song<’東>"
 }
 
 test "it's the catalog that says what's blank" {
@@ -102,9 +85,9 @@ test "it's the catalog that says what's blank" {
 test "long rows of marks and blank graphemes take linear time" {
   count = 200_000
   marks = "“".repeat(count) + "’".repeat(count) + "”".repeat(count)
-  expect paired("東{marks}") == "Song<東{marks}>"
+  expect paired("東{marks}", fonts()) == "Song<東{marks}>"
   expect paired("東{marks}", fonts(ignored: [range(0x2018, 0x201d)])) == "Song<東{marks}>"
 
   inside = "a" + "\n".repeat(count) + "’" + "\n".repeat(count) + "a’a".repeat(count)
-  expect paired("東‘{inside}’") == "Song<東‘>Serif<{inside}>Song<’>"
+  expect paired("東‘{inside}’", fonts()) == "Song<東‘>Serif<{inside}>Song<’>"
 }

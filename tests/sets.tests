@@ -1,11 +1,10 @@
 // Worked examples of ignorable and optional symbols that aren't text.
 
-import fallback { Catalog, Cluster, Provider, Range, Role, Split, Symbol }
+import fallback { Catalog, Cluster, Provider, Role, Split, Symbol }
+import ./helpers { given, range }
 
 const a = 0
 const b = 1
-
-fn range(first: Symbol, last: Symbol) -> Range { Range { first, last } }
 
 // 9 is optional. 8 is in both sets, which makes it ignorable. Only the class 0 has a list.
 fn catalog() -> Catalog<Int> {
@@ -26,11 +25,6 @@ fn cluster(role: Role, symbols: [Symbol], class: Int = 0) -> Cluster<Int> {
 }
 
 fn split(clusters: [Cluster<Int>]) -> Split { fallback.split(catalog(), clusters) }
-
-// Each cluster's provider.
-fn given(found: Split) -> List<Size?> {
-  found.runs.flat_map(run => List.filled(run.end - run.start, run.provider))
-}
 
 test "an ignorable symbol doesn't count against a provider, in any role" {
   found = split([

@@ -1,8 +1,7 @@
-import fallback { Catalog, Provider, Range }
+import fallback { Catalog, Provider }
 import unicode
 import fallback/text { Grapheme, TextClass, split_text }
-
-fn range(first: u32, last: u32) -> Range { Range { first, last } }
+import ./helpers { range, shown }
 
 fn providers() -> List<Provider> {
   [
@@ -23,21 +22,11 @@ fn fonts() -> Catalog<TextClass> {
   Catalog.new(providers(), preferences, ["latin", "cjk"]) catch e { panic("{e}") }
 }
 
-fn shown(text: Str) -> Text {
-  catalog = fonts()
-  var out = ""
-  for run in split_text(catalog, text).runs {
-    out.add("{if run.provider is some(id) { catalog.name(id) } else { "?" }}<{run.text}>")
-  }
-
-  out
-}
-
 test "scripts choose the font, and spaces, digits and brackets follow" {
-  expect shown("") == ""
-  expect shown("Tokyo (東京) 2027") == "latin<Tokyo (>cjk<東京>latin<) 2027>"
-  expect shown("東京(Tokyo) 2027") == "cjk<東京(>latin<Tokyo>cjk<) 2027>"
-  expect shown("a「b」c") == "latin<a>cjk<「>latin<b>cjk<」>latin<c>"
+  expect shown("", fonts()) == ""
+  expect shown("Tokyo (東京) 2027", fonts()) == "latin<Tokyo (>cjk<東京>latin<) 2027>"
+  expect shown("東京(Tokyo) 2027", fonts()) == "cjk<東京(>latin<Tokyo>cjk<) 2027>"
+  expect shown("a「b」c", fonts()) == "latin<a>cjk<「>latin<b>cjk<」>latin<c>"
 }
 
 test "an angle bracket pairs with either spelling of its partner" {
@@ -49,11 +38,11 @@ test "an angle bracket pairs with either spelling of its partner" {
 }
 
 test "a joined emoji stays whole, and doesn't take the digits after it" {
-  expect shown("東👩\u{200d}🔬 42") == "cjk<東>emoji<👩\u{200d}🔬>cjk< 42>"
+  expect shown("東👩\u{200d}🔬 42", fonts()) == "cjk<東>emoji<👩\u{200d}🔬>cjk< 42>"
 }
 
 test "a letter is uncovered along with an accent that nobody has" {
-  expect shown("e\u{301}e\u{302}") == "latin<e\u{301}>?<e\u{302}>"
+  expect shown("e\u{301}e\u{302}", fonts()) == "latin<e\u{301}>?<e\u{302}> uncovered 3"
   expect split_text(fonts(), "é e\u{302}א").uncovered
     == [Grapheme { text: "e\u{302}", start: 3 }, Grapheme { text: "א", start: 6 }]
 }
@@ -61,7 +50,7 @@ test "a letter is uncovered along with an accent that nobody has" {
 // At this length, searching from each one for its strong neighbors would run out of time.
 test "neutral clusters and brackets find a neighbor however far away it is" {
   far = each(" ", "()", ")").repeat(200_000)
-  expect shown("{far}東{far}") == "cjk<{far}東{far}>"
+  expect shown("{far}東{far}", fonts()) == "cjk<{far}東{far}>"
 }
 
 // Pieces that combine into longer graphemes, or that pair, in many ways.

@@ -5,7 +5,7 @@ import fallback { Catalog, Provider, Range, Role, Symbol }
 import random
 import unicode
 import fallback/text { Grapheme, TextClass, TextRun, ignorable, optional, split_text }
-import ./model { Piece, World }
+import ./model { Piece, World, catalog_of }
 
 // `as_quote` is the role that `pair_quotes` gives it, unless it's an apostrophe.
 data Sample {
@@ -120,7 +120,7 @@ test "with `pair_quotes`, removing blank graphemes doesn't change the provider o
     var rng = random.new(u64(seed))
     picked = random_quotations(edit rng)
     world = World { ..random_world(edit rng, picked), ignorable, optional }
-    catalog = catalog_of(world)
+    catalog = catalog_of(world, classes)
     given = providers_in(catalog, picked.map(sample => sample.text).join(""))
     var shorter = "", expected = List<Size?>()
     for at, sample in picked {
@@ -149,21 +149,9 @@ fn with_quotes_paired(take world: World, picked: [Sample]) -> World {
   world
 }
 
-fn catalog_of(world: World) -> Catalog<TextClass> {
-  var preferences = Map<TextClass, List<Text>>()
-  for i, class in classes { preferences[class] = world.lists[i].map(id => "{id}") }
-  Catalog.new(
-    world.providers,
-    preferences,
-    world.last_resort.map(id => "{id}"),
-    world.ignorable,
-    world.optional,
-  )
-}
-
 fn compare(seed: Int, world: World, graphemes: [Text], pair_quotes: Bool = false) {
   text = graphemes.join("")
-  actual = split_text(catalog_of(world), text, pair_quotes)
+  actual = split_text(catalog_of(world, classes), text, pair_quotes)
   expected = world.expected()
   expect (seed, actual.runs.size) == (seed, expected.runs.size)
   for i, run in expected.runs {

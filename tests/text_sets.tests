@@ -3,10 +3,7 @@
 import fallback { Catalog, Provider, Range }
 import unicode
 import fallback/text { Grapheme, TextClass, ignorable, optional, split_text }
-
-fn range(first: u32, last: u32) -> Range { Range { first, last } }
-
-fn only(symbol: u32) -> Range { range(symbol, symbol) }
+import ./helpers { only, range, shown }
 
 fn fonts(
   last_resort: [Text] = ["Serif", "Mincho", "Signs"],
@@ -36,20 +33,6 @@ fn fonts(
   }
 }
 
-// Writes each run, with ? for no provider, and then the byte offset of each grapheme that's
-// reported.
-fn shown(text: Str, catalog: Catalog<TextClass> = fonts()) -> Text {
-  split = split_text(catalog, text)
-  var out = ""
-  for run in split.runs {
-    out.add("{if run.provider is some(id) { catalog.name(id) } else { "?" }}<{run.text}>")
-  }
-
-  for grapheme in split.uncovered { out.add(" uncovered {grapheme.start}") }
-  for grapheme in split.approximate { out.add(" approximate {grapheme.start}") }
-  out
-}
-
 test "the sets have exactly the code points that they should" {
   for code in 0..=0x10ffff {
     is_optional =
@@ -65,40 +48,41 @@ fn is_in(ranges: [Range], code: Int) -> Bool { ranges.any(each => each.first <= 
 
 test "tabs and line breaks stay in the run before them, but only with the sets" {
   text = "one\ntwo\t東\r\n"
-  expect shown(text) == "Serif<one\ntwo\t>Mincho<東\r\n>"
+  expect shown(text, fonts()) == "Serif<one\ntwo\t>Mincho<東\r\n>"
   expect shown(text, fonts(has_sets: false))
     == "Serif<one>?<\n>Serif<two>?<\t>Mincho<東>?<\r\n> uncovered 3 uncovered 7 uncovered 11"
 }
 
 test "an ideograph gets the font that has its variant, or else does without" {
   text = "葛\u{e0100}城葛\u{e0101}a☃\u{fe00}"
-  expect shown(text)
+  expect shown(text, fonts())
     == "Names<葛\u{e0100}>Mincho<城葛\u{e0101}>Serif<a>?<☃\u{fe00}> uncovered 18 approximate 10"
   expect split_text(fonts(), text).approximate == [Grapheme { text: "葛\u{e0101}", start: 10 }]
 }
 
 test "U+FE0F makes an emoji, though the emoji font needn't have it" {
-  expect shown("❤\u{fe0f}\n1\u{fe0f}\u{20e3} a") == "Emoji<❤\u{fe0f}\n1\u{fe0f}\u{20e3}>Serif< a>"
+  expect shown("❤\u{fe0f}\n1\u{fe0f}\u{20e3} a", fonts())
+    == "Emoji<❤\u{fe0f}\n1\u{fe0f}\u{20e3}>Serif< a>"
   expect not fonts().covers(4, [0xfe0f])
 }
 
 test "a line break joins the text after it if there's no provider before it" {
-  expect shown("\n東☃\na") == "Mincho<\n東>?<☃>Serif<\na> uncovered 4"
+  expect shown("\n東☃\na", fonts()) == "Mincho<\n東>?<☃>Serif<\na> uncovered 4"
 }
 
 test "a line break alone uses its list" {
-  expect shown("\n") == "Serif<\n>"
+  expect shown("\n", fonts()) == "Serif<\n>"
   expect shown("\n", fonts(last_resort: [])) == "?<\n> uncovered 0"
 }
 
 test "a blank grapheme doesn't break a run, even if it has a script" {
-  expect shown("東\u{61c}1") == "Mincho<東\u{61c}1>"
+  expect shown("東\u{61c}1", fonts()) == "Mincho<東\u{61c}1>"
 }
 
 // At this length, searching from each one for the next that isn't blank would run out of time.
 test "a million line breaks in a row take linear time" {
   breaks = "\n".repeat(1_000_000)
-  expect shown("{breaks}東") == "Mincho<{breaks}東>"
+  expect shown("{breaks}東", fonts()) == "Mincho<{breaks}東>"
 
   // Here none of them has a provider to pass on to the next.
   expect split_text(fonts(last_resort: []), "{breaks}☃").uncovered.size == 1_000_001
