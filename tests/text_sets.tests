@@ -5,25 +5,15 @@ import unicode
 import fallback/text { Grapheme, TextClass, ignorable, optional, split_text }
 import ./helpers { only, range, shown }
 
-fn fonts(
-  last_resort: [Text] = ["Serif", "Mincho", "Signs"],
-  has_sets: Bool = true,
-) -> Catalog<TextClass> {
+fn fonts(last_resort: [Text] = ["Serif", "Mincho"], has_sets: Bool = true) -> Catalog<TextClass> {
   providers = [
     Provider { name: "Serif", ranges: [range(0x20, 0x7e)] },
     Provider { name: "Mincho", ranges: [range(0x20, 0x7e), range(0x3000, 0x9fff)] },
     Provider { name: "Names", ranges: [range(0x4e00, 0x9fff), only(0xe0100)] },
-    Provider { name: "Signs", ranges: [only(0x2764), only(0xfe0f)] },
-    Provider {
-      name: "Emoji",
-      ranges: [only(0x20), only(0x31), only(0x20e3), only(0x2764)],
-      attracts_neutrals: false,
-    },
   ]
 
   var preferences = Map<TextClass, List<Text>>()
   preferences[:script(:han)] = ["Mincho", "Names"]
-  preferences[:emoji] = ["Emoji"]
   (if has_sets {
     Catalog.new(providers, preferences, last_resort, ignorable, optional)
   } else {
@@ -58,12 +48,6 @@ test "an ideograph gets the font that has its variant, or else does without" {
   expect shown(text, fonts())
     == "Names<葛\u{e0100}>Mincho<城葛\u{e0101}>Serif<a>?<☃\u{fe00}> uncovered 18 approximate 10"
   expect split_text(fonts(), text).approximate == [Grapheme { text: "葛\u{e0101}", start: 10 }]
-}
-
-test "U+FE0F makes an emoji, though the emoji font needn't have it" {
-  expect shown("❤\u{fe0f}\n1\u{fe0f}\u{20e3} a", fonts())
-    == "Emoji<❤\u{fe0f}\n1\u{fe0f}\u{20e3}>Serif< a>"
-  expect not fonts().covers(4, [0xfe0f])
 }
 
 test "a line break joins the text after it if there's no provider before it" {

@@ -1,8 +1,8 @@
-// Worked examples of pictures that are joined by U+200D.
+// Worked examples of emoji in `split_text`.
 
 import fallback { Catalog, Provider, Range }
 import fallback/text { TextClass, ignorable, optional }
-import ./helpers { range, shown }
+import ./helpers { only, range, shown }
 
 // Both fonts cover everything here, so only a grapheme's class decides between them.
 fn fonts(has_sets: Bool) -> Catalog<TextClass> {
@@ -50,4 +50,41 @@ test "U+FE0E makes joined pictures text" {
 
 test "joined pictures leave the spaces around them in the text font" {
   expect_runs("a 🏳+⚧ b", "Plain<a >Color<🏳+⚧>Plain< b>")
+}
+
+test "a joined emoji stays whole, and doesn't take the digits after it" {
+  providers = [
+    Provider { name: "latin", ranges: [range(0x20, 0xff)] },
+    Provider { name: "cjk", ranges: [range(0x20, 0x7e), range(0x3000, 0x9fff)] },
+    Provider {
+      name: "emoji",
+      ranges: [range(0x20, 0x39), only(0x200d), range(0x1f1e6, 0x1faff)],
+      attracts_neutrals: false,
+    },
+  ]
+
+  var preferences = Map<TextClass, List<Text>>()
+  preferences[:script(:han)] = ["cjk"]
+  preferences[:emoji] = ["emoji"]
+  catalog = Catalog.new(providers, preferences, ["latin", "cjk"])
+  expect shown("東👩\u{200d}🔬 42", catalog) == "cjk<東>emoji<👩\u{200d}🔬>cjk< 42>"
+}
+
+test "U+FE0F makes an emoji, though the emoji font needn't have it" {
+  providers = [
+    Provider { name: "Serif", ranges: [range(0x20, 0x7e)] },
+    Provider { name: "Signs", ranges: [only(0x2764), only(0xfe0f)] },
+    Provider {
+      name: "Emoji",
+      ranges: [only(0x20), only(0x31), only(0x20e3), only(0x2764)],
+      attracts_neutrals: false,
+    },
+  ]
+
+  var preferences = Map<TextClass, List<Text>>()
+  preferences[:emoji] = ["Emoji"]
+  catalog = Catalog.new(providers, preferences, ["Serif", "Signs"], ignorable, optional)
+  expect shown("❤\u{fe0f}\n1\u{fe0f}\u{20e3} a", catalog)
+    == "Emoji<❤\u{fe0f}\n1\u{fe0f}\u{20e3}>Serif< a>"
+  expect not catalog.covers(2, [0xfe0f])
 }

@@ -1,4 +1,4 @@
-// Worked examples of ignorable and optional symbols that aren't text.
+// Worked examples of `split` with ignorable and optional symbols.
 
 import fallback { Catalog, Cluster, Provider, Role, Split, Symbol }
 import ./helpers { given, range }

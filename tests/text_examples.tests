@@ -1,3 +1,6 @@
+// Worked examples of scripts, neutral graphemes and brackets in `split_text`, and tests that its
+// runs spell out any text.
+
 import fallback { Catalog, Provider }
 import unicode
 import fallback/text { Grapheme, TextClass, split_text }
@@ -35,10 +38,6 @@ test "an angle bracket pairs with either spelling of its partner" {
     Catalog.new(providers() + [angles], Map<TextClass, List<Text>>(), ["latin", "cjk", "angles"])
   runs = split_text(catalog, each("\u{2329}a\u{3009}", "\u{3008}a\u{232a}")).runs
   expect runs.map(run => run.provider) == [3, 0, 3]
-}
-
-test "a joined emoji stays whole, and doesn't take the digits after it" {
-  expect shown("東👩\u{200d}🔬 42", fonts()) == "cjk<東>emoji<👩\u{200d}🔬>cjk< 42>"
 }
 
 test "a letter is uncovered along with an accent that nobody has" {

@@ -1,12 +1,13 @@
-// Worked examples of each rule. They use only what a caller can.
+// Worked examples of each rule of `split`. They use only what a caller can.
 
 import fallback { Catalog, Cluster, Provider, Range, Run, Symbol }
+import ./helpers { only, range }
 
 type Class = lower | upper | other
 
 // A provider that covers each character of `symbols`.
 fn provider(name: Str, symbols: Str) -> Provider {
-  Provider { name, ranges: symbols.bytes.map(byte => Range { first: byte, last: byte }) }
+  Provider { name, ranges: symbols.bytes.map(byte => only(byte)) }
 }
 
 fn catalog() -> Catalog<Class> {
@@ -54,7 +55,7 @@ fn cluster_of(symbols: [Symbol]) -> Cluster<Class> {
 fn symbols_of(text: Str) -> List<Symbol> { text.bytes.map(byte => Symbol(byte)) }
 
 // Writes each run as its provider's name and then its text, with ? for no provider.
-fn shown(text: Str) -> Text {
+fn runs_in(text: Str) -> Text {
   providers = catalog()
   symbols = symbols_of(text)
   clusters = clusters_of(symbols)
@@ -72,14 +73,14 @@ fn shown(text: Str) -> Text {
   out
 }
 
-test "an empty sequence has no runs" { expect shown("") == "" }
+test "an empty sequence has no runs" { expect runs_in("") == "" }
 
-test "each class has its own first choice" { expect shown("abABa") == "L<ab>U<AB>L<a>" }
+test "each class has its own first choice" { expect runs_in("abABa") == "L<ab>U<AB>L<a>" }
 
-test "a fallback is used no longer than it's needed" { expect shown("adDa") == "L<a>W<dD>L<a>" }
+test "a fallback is used no longer than it's needed" { expect runs_in("adDa") == "L<a>W<dD>L<a>" }
 
 test "a cluster goes whole to a provider that has its accents too" {
-  expect shown("a~b^A~") == "L<a~>W<b^A~>"
+  expect runs_in("a~b^A~") == "L<a~>W<b^A~>"
 }
 
 test "what nobody covers is in a run, and is listed cluster by cluster" {
@@ -95,90 +96,90 @@ test "what nobody covers is in a run, and is listed cluster by cluster" {
 }
 
 test "a neutral cluster stays with the text before it" {
-  expect shown("ab  AB ") == "L<ab  >U<AB >"
+  expect runs_in("ab  AB ") == "L<ab  >U<AB >"
 }
 
 test "a neutral cluster joins the text after it if it can't stay" {
-  expect shown("  AB") == "U<  AB>"
-  expect shown("a ; A") == "L<a >U<; A>"
-  expect shown("ax A") == "L<a>?<x>U< A>"
+  expect runs_in("  AB") == "U<  AB>"
+  expect runs_in("a ; A") == "L<a >U<; A>"
+  expect runs_in("ax A") == "L<a>?<x>U< A>"
 }
 
 test "a neutral cluster looks past what nobody covers" {
-  expect shown("ax,x") == "L<a>?<x>L<,>?<x>"
-  expect shown(";xA") == "U<;>?<x>U<A>"
+  expect runs_in("ax,x") == "L<a>?<x>L<,>?<x>"
+  expect runs_in(";xA") == "U<;>?<x>U<A>"
 }
 
 test "a neutral cluster uses its own list only if its neighbors don't cover it" {
-  expect shown("a*a") == "L<a>S<*>L<a>"
-  expect shown(" ,") == "S< ,>"
+  expect runs_in("a*a") == "L<a>S<*>L<a>"
+  expect runs_in(" ,") == "S< ,>"
 }
 
 test "a neighbor takes a neutral cluster that's on no list" {
-  expect shown("d!") == "W<d!>"
-  expect shown("a!") == "L<a>?<!>"
+  expect runs_in("d!") == "W<d!>"
+  expect runs_in("a!") == "L<a>?<!>"
 }
 
-test "a neutral cluster's accent has to be covered too" { expect shown("A ~a") == "U<A>L< ~a>" }
+test "a neutral cluster's accent has to be covered too" { expect runs_in("A ~a") == "U<A>L< ~a>" }
 
 test "brackets belong to the text around them" {
-  expect shown("a (AB) a") == "L<a (>U<AB>L<) a>"
-  expect shown("(AB) a") == "L<(>U<AB>L<) a>"
-  expect shown("a(A)(B)") == "L<a(>U<A>L<)(>U<B>L<)>"
+  expect runs_in("a (AB) a") == "L<a (>U<AB>L<) a>"
+  expect runs_in("(AB) a") == "L<(>U<AB>L<) a>"
+  expect runs_in("a(A)(B)") == "L<a(>U<A>L<)(>U<B>L<)>"
 }
 
 test "nested pairs each keep their own provider" {
-  expect shown("a(A(b)B)c") == "L<a(>U<A(>L<b>U<)B>L<)c>"
+  expect runs_in("a(A(b)B)c") == "L<a(>U<A(>L<b>U<)B>L<)c>"
 }
 
 test "what the text in a pair doesn't cover stays with the brackets around it" {
-  expect shown("A(b;)b") == "U<A(>L<b>U<;)>L<b>"
-  expect shown("A(b]])b") == "U<A(>L<b>U<]])>L<b>"
-  expect shown("A(b)(b;b)") == "U<A(>L<b>U<)(>L<b>U<;>L<b>U<)>"
-  expect shown("A(b[b])b") == "U<A(>L<b>U<[>L<b>U<])>L<b>"
-  expect shown("A(b)b;b") == "U<A(>L<b>U<)>L<b>S<;>L<b>"
+  expect runs_in("A(b;)b") == "U<A(>L<b>U<;)>L<b>"
+  expect runs_in("A(b]])b") == "U<A(>L<b>U<]])>L<b>"
+  expect runs_in("A(b)(b;b)") == "U<A(>L<b>U<)(>L<b>U<;>L<b>U<)>"
+  expect runs_in("A(b[b])b") == "U<A(>L<b>U<[>L<b>U<])>L<b>"
+  expect runs_in("A(b)b;b") == "U<A(>L<b>U<)>L<b>S<;>L<b>"
 }
 
 test "brackets go with the text inside if the text around can't take them" {
-  expect shown("a[A]a") == "L<a>U<[A]>L<a>"
-  expect shown("a[bA]a") == "L<a>U<[>L<b>U<A]>L<a>"
-  expect shown("(A)") == "U<(A)>"
+  expect runs_in("a[A]a") == "L<a>U<[A]>L<a>"
+  expect runs_in("a[bA]a") == "L<a>U<[>L<b>U<A]>L<a>"
+  expect runs_in("(A)") == "U<(A)>"
 }
 
 test "any text inside a pair can keep it together" {
-  expect shown("a[b[Ab]]a") == "L<a>U<[>L<b>U<[A>L<b>U<]]>L<a>"
-  expect shown("a[bAb]a") == "L<a>U<[>L<b>U<A>L<b>U<]>L<a>"
-  expect shown("Aa[b]aA") == "U<A>L<a>?<[>L<b>?<]>L<a>U<A>"
+  expect runs_in("a[b[Ab]]a") == "L<a>U<[>L<b>U<[A>L<b>U<]]>L<a>"
+  expect runs_in("a[bAb]a") == "L<a>U<[>L<b>U<A>L<b>U<]>L<a>"
+  expect runs_in("Aa[b]aA") == "U<A>L<a>?<[>L<b>?<]>L<a>U<A>"
 }
 
 // At this depth, reading through the text inside each pair would run out of time.
 test "nested pairs find the one provider inside that covers them" {
   depth = 100_000
-  expect shown("[b".repeat(depth) + "A" + "b]".repeat(depth))
+  expect runs_in("[b".repeat(depth) + "A" + "b]".repeat(depth))
     == "U<[>L<b>".repeat(depth) + "U<A>" + "L<b>U<]>".repeat(depth)
 }
 
 test "a pair leaves a neighbor that covers only one of its brackets" {
-  expect shown("a/b%c") == "L<a>S</>L<b>S<%>L<c>"
+  expect runs_in("a/b%c") == "L<a>S</>L<b>S<%>L<c>"
 }
 
 test "a pair that nobody covers whole is split, and not lost" {
-  expect shown("a\{b}c") == "L<a\{b>S<}>L<c>"
+  expect runs_in("a\{b}c") == "L<a\{b>S<}>L<c>"
 }
 
 test "an unpaired bracket is like any other neutral cluster" {
-  expect shown("a(AB") == "L<a(>U<AB>"
-  expect shown("aAB)a") == "L<a>U<AB)>L<a>"
+  expect runs_in("a(AB") == "L<a(>U<AB>"
+  expect runs_in("aAB)a") == "L<a>U<AB)>L<a>"
 }
 
 test "neutral clusters pass over a provider that doesn't attract them" {
-  expect shown("ae, e") == "L<a>E<e>L<, >E<e>"
-  expect shown("e (e) A") == "E<e>U< (>E<e>U<) A>"
-  expect shown("e e") == "E<e>S< >E<e>"
+  expect runs_in("ae, e") == "L<a>E<e>L<, >E<e>"
+  expect runs_in("e (e) A") == "E<e>U< (>E<e>U<) A>"
+  expect runs_in("e e") == "E<e>S< >E<e>"
 }
 
 test "a class can be a name, as a Text" {
-  ranges: List<Range> = [Range { first: 0, last: 9 }]
+  ranges: List<Range> = [range(0, 9)]
   providers = [Provider { name: "Ann", ranges }, Provider { name: "Luc", ranges }]
   var preferences = Map<Text, List<Text>>()
   preferences["fr"] = ["Luc"]
