@@ -1,13 +1,7 @@
-// Compares the package with a slow model of README.md's rules, which shares no code with it.
+// A slow model of README.md's rules, which shares no code with the package. split_model.tests and
+// text_model.tests compare the package with it.
 
-import fallback { Catalog, Cluster, Provider, Range, Role, Run, Split, Symbol }
-import random
-import ./helpers
-
-// Everything is small, so that the providers often overlap and the brackets often pair.
-const provider_count = 5
-const symbol_count = 6
-const class_count = 3
+import fallback { Catalog, Provider, Range, Role, Run, Split, Symbol }
 
 pub data Piece { symbols: List<Symbol>, class: Int, role: Role }
 
@@ -21,59 +15,6 @@ pub data World {
   optional: List<Range> = [],
 }
 
-test "the package agrees with the model" {
-  for seed in 0..20_000 {
-    world = random_world(seed)
-    expect (seed, actual(world)) == (seed, world.expected())
-  }
-}
-
-test "the package agrees with the model where brackets depend on the text inside" {
-  for seed in 0..20_000 {
-    world = bracketed_world(seed)
-    expect (seed, actual(world)) == (seed, world.expected())
-  }
-}
-
-test "the package agrees with the model when symbols are ignorable or optional" {
-  for seed in 0..20_000 {
-    world = world_with_sets(seed)
-    expect (seed, actual(world)) == (seed, world.expected())
-  }
-}
-
-// This doesn't use the model's answers, so it can find a fault in README.md's rules themselves.
-test "a pair isn't split if either bracket's provider covers both" {
-  for seed in 0..20_000 {
-    world = bracketed_world(seed)
-    given = providers_in(world)
-    for opener in 0..given.size {
-      closer = world.closer_of(opener) else continue
-      if world.first_covering(known([given[opener], given[closer]]), [opener, closer]) is not none {
-        expect (seed, given[opener]) == (seed, given[closer])
-      }
-    }
-  }
-}
-
-// Nor does this.
-test "removing blank clusters doesn't change the provider of any other" {
-  for seed in 0..20_000 {
-    world = world_with_sets(seed)
-    given = providers_in(world)
-    var pieces = List<Piece>(), expected = List<Size?>()
-    for at, piece in world.pieces {
-      if world.is_blank(at) { continue }
-      pieces.push(piece)
-      expected.push(given[at])
-    }
-
-    expect (seed, providers_in(World { ..world, pieces })) == (seed, expected)
-  }
-}
-
-fn providers_in(world: World) -> List<Size?> { helpers.given(actual(world)) }
-
 // The catalog that a world describes. `classes` has the class that each of its lists is for.
 pub fn catalog_of<Class: Key + Owned + Copy>(world: World, classes: [Class]) -> Catalog<Class> {
   var preferences = Map<Class, List<Text>>()
@@ -85,16 +26,6 @@ pub fn catalog_of<Class: Key + Owned + Copy>(world: World, classes: [Class]) -> 
     world.ignorable,
     world.optional,
   )
-}
-
-fn actual(world: World) -> Split {
-  catalog = catalog_of(world, List.filled_by(world.lists.size, class => Int(class)))
-  var clusters = List<Cluster<Int>>()
-  for piece in world.pieces {
-    clusters.push(Cluster { symbols: piece.symbols, class: piece.class, role: piece.role })
-  }
-
-  fallback.split(catalog, clusters)
 }
 
 pub fn World.expected(self) -> Split {
@@ -151,7 +82,7 @@ pub fn World.expected(self) -> Split {
   Split { runs, uncovered, approximate }
 }
 
-fn known(ids: [Size?]) -> List<Size> { ids.filter_map(id => id) }
+pub fn known(ids: [Size?]) -> List<Size> { ids.filter_map(id => id) }
 
 pub fn World.is_blank(self, at: Int) -> Bool {
   symbols = @pieces[at].symbols
@@ -188,7 +119,7 @@ fn World.preferred(self, at: Int) -> List<Size> {
   if class < @lists.size { @lists[class] + @last_resort } else { @last_resort }
 }
 
-fn World.first_covering(self, ids: [Size], positions: [Int]) -> Size? {
+pub fn World.first_covering(self, ids: [Size], positions: [Int]) -> Size? {
   ids.first_where(id => @lacking(id, positions).is_empty())
     else ids.first_where(id => @lacking(id, positions).all(symbol => is_in(@optional, symbol)))
 }
@@ -230,7 +161,7 @@ fn World.strong_between(self, start: Int, end: Int) -> List<Size> {
 }
 
 // A closing bracket takes the nearest opening one of its kind that isn't in or inside a pair.
-fn World.closer_of(self, opener: Int) -> Int? {
+pub fn World.closer_of(self, opener: Int) -> Int? {
   var is_used = List.filled(@pieces.size, false)
   for end in 0..@pieces.size {
     some(:close(kind)) = @role(end) else continue
@@ -251,69 +182,4 @@ fn World.opener_around(self, at: Int) -> Int? {
   }
 
   none
-}
-
-fn random_world(seed: Int) -> World {
-  var rng = random.new(u64(seed))
-  World {
-    providers: List.filled_by(provider_count, id => random_provider(edit rng, id)),
-    lists: List.filled_by(class_count - 1, _ => random_ids(edit rng, 5)),
-    last_resort: random_ids(edit rng, 2),
-    pieces: List.filled_by(rng.below(16), _ => random_piece(edit rng)),
-  }
-}
-
-// One pair is around everything, and only strong clusters have a list. So the others can only get a
-// provider from the text, which `random_world` seldom tests.
-fn bracketed_world(seed: Int) -> World {
-  var world = random_world(seed)
-  world.last_resort = []
-  world.pieces.insert(0, Piece { symbols: [2], class: 0, role: :open(9) })
-  world.pieces.push(Piece { symbols: [3], class: 0, role: :close(9) })
-  for edit piece in world.pieces {
-    piece.class = if piece.role is :strong {
-      piece.class % world.lists.size
-    } else {
-      world.lists.size
-    }
-  }
-
-  world
-}
-
-// The sets may be empty, and may overlap.
-fn world_with_sets(seed: Int) -> World {
-  var world = if seed % 2 == 0 { random_world(seed) } else { bracketed_world(seed) }
-  var rng = random.new(~u64(seed))
-  for symbol in 0..symbol_count {
-    only = Range { first: Symbol(symbol), last: Symbol(symbol) }
-    if rng.below(5) == 0 { world.ignorable.push(only) }
-    if rng.below(3) == 0 { world.optional.push(only) }
-  }
-
-  world
-}
-
-fn random_provider(edit rng: random.Rng, id: Int) -> Provider {
-  ranges = List.filled_by(rng.below(4), _ => {
-    first = Symbol(rng.below(symbol_count))
-    Range { first, last: first + Symbol(rng.below(4)) }
-  })
-
-  Provider { name: "{id}", ranges, attracts_neutrals: rng.below(5) > 0 }
-}
-
-fn random_ids(edit rng: random.Rng, most: Int) -> List<Size> {
-  List.filled_by(rng.below(most + 1), _ => Size(rng.below(provider_count)))
-}
-
-fn random_piece(edit rng: random.Rng) -> Piece {
-  size = [0, 1, 1, 1, 1, 1, 2, 3][rng.below(8)]
-  kind = Symbol(rng.below(2))
-  roles: List<Role> = [:strong, :strong, :neutral, :open(kind), :close(kind)]
-  Piece {
-    symbols: List.filled_by(size, _ => Symbol(rng.below(symbol_count))),
-    class: rng.below(class_count),
-    role: roles[rng.below(roles.size)],
-  }
 }
