@@ -41,6 +41,17 @@ test "two providers can't share a name" {
   expect Catalog.new(twins, prefer([])) fails :repeated_provider("low")
 }
 
+test "the error's text has the name that's repeated or unknown" {
+  named = [Provider { name: "A", ranges: [] }, provider("B", 1, 3)]
+  expect error_text(named + [provider("A", 1, 3)], []) == "two providers are named A"
+  expect error_text(named, ["Z"]) == "Z is preferred, but no provider has that name"
+}
+
+fn error_text(named: [Provider], last_resort: [Text]) -> Text? {
+  _ = Catalog.new(named, prefer(["A", "A", "B"]), last_resort) catch e { return "{e}" }
+  none
+}
+
 test "a backward range is refused" {
   backward = Range { first: 2, last: 1 }
   expect Catalog.new([provider("odd", 2, 1)], prefer([])) fails :backward_range("odd", backward)

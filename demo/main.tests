@@ -88,6 +88,22 @@ test "the demo splits an argument with U+10FEE9 as it was given" with scenarios 
   })
 }
 
+test "an empty argument prints nothing, and each argument has its own offsets" with scenarios {
+  scenarios.run(main, autostart: false, () => {
+    expect run_demo([[]]) == CommandResult { exit_code: 0, stdout: "", stderr: "" }
+    expect run_demo([copy "א".bytes, [], copy "aא".bytes]) == CommandResult {
+      stdout: """
+        (none) "א"
+        No font has א, at byte 0
+        Serif  "a"
+        (none) "א"
+        No font has א, at byte 1
+
+        """,
+    }
+  })
+}
+
 test "the demo doesn't refuse U+FFFD" with scenarios {
   scenarios.run(main, autostart: false, () => {
     expect run_demo([[0xef, 0xbf, 0xbd]])

@@ -189,3 +189,24 @@ test "a class can be a name, as a Text" {
   sounds: List<Cluster<Text>> = [Cluster { symbols, class: "fr" }, Cluster { symbols, class: "en" }]
   expect fallback.split(voices, sounds).runs.map(run => run.provider) == [1, 0]
 }
+
+test "a provider may have no ranges, a list may repeat a name, and a cluster may be empty" {
+  providers = [Provider { name: "A", ranges: [] }, Provider { name: "B", ranges: [range(1, 3)] }]
+  var preferences = Map<Class, List<Text>>()
+  preferences[:lower] = ["A", "A", "B"]
+
+  symbols: List<Symbol> = [1, 4]
+  clusters: List<Cluster<Class>> = [
+    Cluster { symbols: symbols[..1], class: :lower },
+    Cluster { symbols: [], class: :lower },
+    Cluster { symbols: symbols[1..], class: :lower },
+  ]
+
+  result = fallback.split(Catalog.new(providers, preferences), clusters)
+  expect result.runs == [
+    Run { start: 0, end: 1, provider: 1 },
+    Run { start: 1, end: 2, provider: 0 },
+    Run { start: 2, end: 3, provider: none },
+  ]
+  expect result.uncovered == [2] and result.approximate == []
+}

@@ -4,7 +4,7 @@
 import fallback { Catalog, Provider }
 import unicode
 import fallback/text { Grapheme, TextClass, split_text }
-import ./helpers { range, shown }
+import ./helpers { four_fonts, range, shown }
 
 fn providers() -> List<Provider> {
   [
@@ -38,6 +38,16 @@ test "an angle bracket pairs with either spelling of its partner" {
     Catalog.new(providers() + [angles], Map<TextClass, List<Text>>(), ["latin", "cjk", "angles"])
   runs = split_text(catalog, each("\u{2329}a\u{3009}", "\u{3008}a\u{232a}")).runs
   expect runs.map(run => run.provider) == [3, 0, 3]
+}
+
+test "a fullwidth bracket doesn't pair with an ASCII one" {
+  expect shown("東\u{ff08}a)", four_fonts()) == "Mincho<東\u{ff08}>Serif<a)>"
+  expect shown("東(a)", four_fonts()) == "Mincho<東(>Serif<a>Mincho<)>"
+}
+
+test "brackets that have a script still follow the text around them" {
+  expect shown("東\u{f3a}\u{f40}\u{f3b}", four_fonts())
+    == "Mincho<東\u{f3a}>Steppe<\u{f40}>Mincho<\u{f3b}>"
 }
 
 test "a letter is uncovered along with an accent that nobody has" {

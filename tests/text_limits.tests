@@ -1,10 +1,9 @@
-// The limits that README.md warns of, each with what it tells a caller to do. They have
-// `pair_quotes` on, as the demo does.
+// The limits that README.md warns of, each with what it tells a caller to do.
 
 import fallback { Catalog, Provider, Range }
 import unicode
 import fallback/text { TextClass, ignorable, optional }
-import ./helpers { paired, range, shown }
+import ./helpers { four_fonts, paired, range, shown }
 
 const western: List<Range> = [range(0x20, 0x2ff), range(0x2018, 0x201d)]
 const japanese: List<Range> = western + [range(0x3000, 0x9fff)]
@@ -68,4 +67,19 @@ test "digits stay in a font that was brought in for one sign, if it attracts neu
 
   // Here the sign gets Mincho from its neighbor, and not from its list.
   expect paired("Room 12〜14 東", with_signs) == "Serif<Room 12>Mincho<〜14 東>"
+}
+
+const all_four: List<Text> = ["Serif", "Mincho", "Naskh", "Steppe"]
+
+test "a neutral grapheme doesn't follow a later bracket, so it needs a last resort" {
+  text = "OK！「OK」東"
+  expect shown(text, four_fonts()) == "Serif<OK>?<！>Mincho<「>Serif<OK>Mincho<」東> uncovered 2"
+  expect shown(text, four_fonts(last_resort: all_four))
+    == "Serif<OK>Mincho<！「>Serif<OK>Mincho<」東>"
+}
+
+test "a neutral grapheme doesn't follow a blank one, so it needs a last resort" {
+  text = "\u{61c}\u{60c}"
+  expect shown(text, four_fonts()) == "Naskh<\u{61c}>?<\u{60c}> uncovered 2"
+  expect shown(text, four_fonts(last_resort: all_four)) == "Naskh<{text}>"
 }

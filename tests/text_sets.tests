@@ -3,7 +3,7 @@
 import fallback { Catalog, Provider, Range }
 import unicode
 import fallback/text { Grapheme, TextClass, ignorable, optional, split_text }
-import ./helpers { only, range, shown }
+import ./helpers { four_fonts, only, range, shown }
 
 fn fonts(last_resort: [Text] = ["Serif", "Mincho"], has_sets: Bool = true) -> Catalog<TextClass> {
   providers = [
@@ -48,6 +48,14 @@ test "an ideograph gets the font that has its variant, or else does without" {
   expect shown(text, fonts())
     == "Names<葛\u{e0100}>Mincho<城葛\u{e0101}>Serif<a>?<☃\u{fe00}> uncovered 18 approximate 10"
   expect split_text(fonts(), text).approximate == [Grapheme { text: "葛\u{e0101}", start: 10 }]
+}
+
+test "a space with a Mongolian variation selector is Mongolian" {
+  expect shown("a \u{180b}b", four_fonts()) == "Serif<a>Steppe< \u{180b}>Serif<b>"
+}
+
+test "an optional code point alone is approximate, and isn't blank" {
+  expect shown("\u{fe00}", four_fonts()) == "Serif<\u{fe00}> approximate 0"
 }
 
 test "a line break joins the text after it if there's no provider before it" {
