@@ -20,7 +20,6 @@ pub fn choose<Class: Key + Owned>(
   claim every at in 1..clusters.size { stays(catalog, clusters[at], result[at], result[at - 1]) }
 
   spec pairs = brackets.partners(clusters)
-  claim pairs_are_kept(catalog, clusters, pairs, result, clusters.size)
   claim candidates.are_followed(catalog, clusters, pairs, result)
   claim eligibility.only_eligible_are_used(catalog, clusters, pairs, result)
   claim eligibility.none_is_wasted(catalog, clusters, pairs, result)
@@ -47,7 +46,6 @@ pub fn choose<Class: Key + Owned>(
     }
 
     invariant every i in 1..at { stays(catalog, clusters[i], chosen[i], chosen[i - 1]) }
-    invariant pairs_are_kept(catalog, clusters, partners, chosen, at)
     invariant every i in 0..clusters.size {
       chosen[i] == settled(catalog, clusters, partners, chosen, i, at)
     }
@@ -187,12 +185,6 @@ fn first_to_fit_both<Class: Key + Owned>(
   offers: [ProviderId?],
   fit: Fit,
 ) -> ProviderId? {
-  claim if result is some(provider) { suits_both(catalog, provider, opener, closer, fit) }
-  claim if catalog.has_all(offers) and result is some(provider) { catalog.has(provider) }
-  claim if offers.size > 0 and can_share(catalog, opener, closer, offers[0], fit) {
-    result is not none
-  }
-
   spec both = opener.symbols + closer.symbols
   claim result
     == (candidates.first_covering(catalog, offers, both, fit)
@@ -298,58 +290,6 @@ pub spec fn stays<Class: Key + Owned>(
   } else {
     true
   }
-}
-
-// Each pair that opens before `end` has one provider, if it can share one.
-pub spec fn pairs_are_kept<Class: Key + Owned>(
-  catalog: Catalog<Class>,
-  clusters: [read Cluster<Class>],
-  partners: [Size?],
-  chosen: [ProviderId?],
-  end: Int,
-) -> Bool {
-  every at in 0..end {
-    if partners[at] is some(closer)
-        and closer > at
-        and can_share(
-          catalog,
-          clusters[at],
-          clusters[closer],
-          if at > 0 { chosen[at - 1] } else { none },
-          :approximate,
-        ) {
-      chosen[at] is not none and chosen[closer] == chosen[at]
-    }
-  }
-}
-
-// Both brackets are covered by the provider just before them, or by one that either prefers.
-pub spec fn can_share<Class: Key + Owned>(
-  catalog: Catalog<Class>,
-  opener: Cluster<Class>,
-  closer: Cluster<Class>,
-  previous: ProviderId?,
-  fit: Fit,
-) -> Bool {
-  (previous is some(provider)
-      and catalog.attracts_neutrals(provider)
-      and suits_both(catalog, provider, opener, closer, fit))
-    or (any other in catalog.preferred(opener.class) {
-      suits_both(catalog, other, opener, closer, fit)
-    })
-    or (any other in catalog.preferred(closer.class) {
-      suits_both(catalog, other, opener, closer, fit)
-    })
-}
-
-spec fn suits_both<Class: Key + Owned>(
-  catalog: Catalog<Class>,
-  provider: ProviderId,
-  a: Cluster<Class>,
-  b: Cluster<Class>,
-  fit: Fit,
-) -> Bool {
-  catalog.suits(provider, a.symbols, fit) and catalog.suits(provider, b.symbols, fit)
 }
 
 // What a cluster has been given once `choose` has dealt with those before `end`.

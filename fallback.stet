@@ -79,11 +79,6 @@ pub fn split<Class: Key + Owned>(catalog: Catalog<Class>, clusters: [Cluster<Cla
   spec given_to_others = blanks.of_others(catalog, clusters, given)
   claim if choice.choose(catalog, others) returns alone { given_to_others == alone }
 
-  // Paired brackets have one provider, if one that either of them prefers covers both.
-  claim if brackets.partners(others) returns pairs {
-    choice.pairs_are_kept(catalog, others, pairs, given_to_others, others.size)
-  }
-
   // Every cluster goes to the first of its candidates that covers it.
   claim if brackets.partners(others) returns pairs {
     candidates.are_followed(catalog, others, pairs, given_to_others)

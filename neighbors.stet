@@ -8,20 +8,6 @@ pub data Neighbors { before: List<ProviderId?>, after: List<ProviderId?> }
 // `anchors` has none for each cluster that should be passed over.
 pub fn Neighbors.of(anchors: [ProviderId?]) -> Neighbors {
   claim result.before.size == anchors.size and result.after.size == anchors.size
-  claim every at in 0..anchors.size {
-    result.before[at]
-      == if anchors[at] is none and at > 0 { result.before[at - 1] } else { anchors[at] }
-  }
-
-  claim every at in 0..anchors.size {
-    result.after[at]
-      == if anchors[at] is none and at + 1 < anchors.size {
-        result.after[at + 1]
-      } else {
-        anchors[at]
-      }
-  }
-
   claim every at in 0..anchors.size { result.before[at] == last_up_to(anchors, at) }
   claim every at in 0..anchors.size { result.after[at] == first_from(anchors, at) }
 
