@@ -24,7 +24,7 @@ pub fn leave_out<Class: Key + Owned>(
     invariant are_before(positions, others.size, at)
     invariant every i, other in others { identical(other, clusters[positions[i]]) }
 
-    if not catalog.ignores_all(cluster.symbols) { others.push(cluster) }
+    if not catalog.is_blank_in_split(cluster.symbols) { others.push(cluster) }
   }
 
   others
@@ -72,7 +72,7 @@ pub fn fill_in<Class: Key + Owned>(
       }
     }
 
-    if catalog.ignores_all(cluster.symbols) {
+    if catalog.is_blank_in_split(cluster.symbols) {
       before = if at > 0 { given[at - 1] } else { none }
       after = if next < chosen.size { chosen[next] } else { none }
       given.push(before else after else catalog.preferred(cluster.class).first())

@@ -45,8 +45,8 @@ pub spec fn for_strong<Class: Key + Owned>(
   catalog: Catalog<Class>,
   cluster: Cluster<Class>,
 ) -> ProviderId? {
-  first_listed(catalog, cluster.class, cluster.symbols, :full)
-    else first_listed(catalog, cluster.class, cluster.symbols, :approximate)
+  first_suited_on_list(catalog, cluster.class, cluster.symbols, :full)
+    else first_suited_on_list(catalog, cluster.class, cluster.symbols, :approximate)
 }
 
 pub spec fn for_neutral<Class: Key + Owned>(
@@ -63,18 +63,20 @@ pub spec fn for_neutral<Class: Key + Owned>(
     last_up_to(strong, at),
     if_attracting(catalog, outer),
   ]
-  first_for_neutral(catalog, clusters[at], offers, :full)
-    else first_for_neutral(catalog, clusters[at], offers, :approximate)
+  first_for_single(catalog, clusters[at], offers, :full)
+    else first_for_single(catalog, clusters[at], offers, :approximate)
 }
 
-pub spec fn first_for_neutral<Class: Key + Owned>(
+// The first candidate that suits a cluster by itself, as opposed to a pair. A strong cluster has no
+// offers.
+pub spec fn first_for_single<Class: Key + Owned>(
   catalog: Catalog<Class>,
   cluster: Cluster<Class>,
   offers: [ProviderId?],
   fit: Fit,
 ) -> ProviderId? {
-  first_covering(catalog, offers, cluster.symbols, fit)
-    else first_listed(catalog, cluster.class, cluster.symbols, fit)
+  first_suited_offer(catalog, offers, cluster.symbols, fit)
+    else first_suited_on_list(catalog, cluster.class, cluster.symbols, fit)
 }
 
 pub spec fn for_pair<Class: Key + Owned>(
@@ -108,10 +110,10 @@ pub spec fn first_for_pair<Class: Key + Owned>(
   fit: Fit,
 ) -> ProviderId? {
   symbols = opener.symbols + closer.symbols
-  first_covering(catalog, offers, symbols, fit)
-    else first_listed(catalog, opener.class, symbols, fit)
-    else first_listed(catalog, closer.class, symbols, fit)
-    else first_covering(catalog, inside, symbols, fit)
+  first_suited_offer(catalog, offers, symbols, fit)
+    else first_suited_on_list(catalog, opener.class, symbols, fit)
+    else first_suited_on_list(catalog, closer.class, symbols, fit)
+    else first_suited_offer(catalog, inside, symbols, fit)
 }
 
 // The provider of each strong cluster, if that attracts neutrals, and none for all the others.
@@ -126,7 +128,7 @@ pub spec fn strong_offers<Class: Key + Owned>(
   })
 }
 
-pub spec fn first_listed<Class: Key + Owned>(
+pub spec fn first_suited_on_list<Class: Key + Owned>(
   catalog: Catalog<Class>,
   class: Class,
   symbols: [Symbol],
@@ -154,7 +156,7 @@ pub spec fn if_attracting<Class: Key + Owned>(
   }
 }
 
-pub spec fn first_covering<Class: Key + Owned>(
+pub spec fn first_suited_offer<Class: Key + Owned>(
   catalog: Catalog<Class>,
   offers: [ProviderId?],
   symbols: [Symbol],

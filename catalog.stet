@@ -1,4 +1,8 @@
 // The providers, what each of them covers, and which of them each class of symbol prefers.
+//
+// A catalog answers two families of questions. Those about a provider's own ranges, `covers` and
+// `first_choice`, count every symbol. Those about what a split allows let a provider lack ignorable
+// symbols, and sometimes optional ones, and their names end in `_in_split`.
 
 import ./coverage { Coverage, Range, Symbol }
 
@@ -202,6 +206,8 @@ pub fn Catalog.preferred(self, class: Class) -> [ProviderId] {
   if @preferences.get(class) is some(list) { list[..] } else { @last_resort[..] }
 }
 
+// Questions about a provider's own ranges.
+
 // Whether a provider's own ranges have every one of the symbols, even the ignorable ones. The id
 // has to be one of this catalog's.
 pub fn Catalog.covers(self, provider: ProviderId, symbols: [Symbol]) -> Bool {
@@ -221,8 +227,10 @@ pub fn Catalog.first_choice(self, class: Class, symbols: [Symbol]) -> ProviderId
   none
 }
 
+// Questions about what a split allows. Each is named for the definition that it computes.
+
 // Whether a split may give the symbols to a provider.
-internal inline fn Catalog.can_take(
+internal inline fn Catalog.suits_in_split(
   self,
   provider: ProviderId,
   symbols: [Symbol],
@@ -240,28 +248,24 @@ internal inline fn Catalog.can_take(
   )
 }
 
-// Returns the first of a class's providers that can take the symbols.
-internal fn Catalog.first_taker(self, class: Class, symbols: [Symbol], fit: Fit) -> ProviderId? {
+// Returns the first of a class's providers that suits the symbols.
+internal fn Catalog.first_suited_in_split(
+  self,
+  class: Class,
+  symbols: [Symbol],
+  fit: Fit,
+) -> ProviderId? {
   claim @is_first_suited(result, class, symbols, fit)
 
   for provider in @preferred(class) {
-    if @can_take(provider, symbols, fit) { return provider }
+    if @suits_in_split(provider, symbols, fit) { return provider }
   }
 
   none
 }
 
-internal fn Catalog.has_optional(self) -> Bool { not @optional.is_empty() }
-
-// Whether an approximate fit is worth trying when a full one has failed.
-internal fn Catalog.may_approximate(self, symbols: [Symbol]) -> Bool {
-  claim result or every symbol in symbols { not @is_optional(symbol) }
-
-  @has_optional() and symbols.any(symbol => @optional.has(symbol))
-}
-
 // Whether a provider lacks one of the symbols that's optional.
-internal fn Catalog.approximates(self, provider: ProviderId, symbols: [Symbol]) -> Bool {
+internal fn Catalog.loses_optional_in_split(self, provider: ProviderId, symbols: [Symbol]) -> Bool {
   claim result == @loses_optional(provider, symbols)
 
   symbols.any(
@@ -272,10 +276,21 @@ internal fn Catalog.approximates(self, provider: ProviderId, symbols: [Symbol]) 
 }
 
 // Whether the symbols make a blank cluster.
-internal fn Catalog.ignores_all(self, symbols: [Symbol]) -> Bool {
+internal fn Catalog.is_blank_in_split(self, symbols: [Symbol]) -> Bool {
   claim result == @is_blank(symbols)
 
   not symbols.is_empty() and symbols.all(symbol => @ignorable.has(symbol))
+}
+
+// These two only let a split skip work, and ask nothing about a provider.
+
+internal fn Catalog.has_optional_set(self) -> Bool { not @optional.is_empty() }
+
+// If none of the symbols is in the optional set, an approximate fit is the same as a full one.
+internal fn Catalog.any_in_optional_set(self, symbols: [Symbol]) -> Bool {
+  claim result or every symbol in symbols { not @is_optional(symbol) }
+
+  @has_optional_set() and symbols.any(symbol => @optional.has(symbol))
 }
 
 // The claims are written in terms of these definitions.
@@ -288,6 +303,8 @@ pub spec fn Catalog.has_all(self, choices: [ProviderId?]) -> Bool {
   }
 }
 
+// What a provider's own ranges have.
+
 pub spec fn Catalog.includes(self, provider: ProviderId, symbol: Symbol) -> Bool {
   provider < @coverages.size and @coverages[provider].includes(symbol)
 }
@@ -295,6 +312,23 @@ pub spec fn Catalog.includes(self, provider: ProviderId, symbol: Symbol) -> Bool
 pub spec fn Catalog.includes_all(self, provider: ProviderId, symbols: [Symbol]) -> Bool {
   every symbol in symbols { @includes(provider, symbol) }
 }
+
+// Either `choice` is on the class's list and covers the symbols, and no earlier provider does, or
+// it's none and no provider on the list does.
+pub spec fn Catalog.is_first_choice(
+  self,
+  choice: ProviderId?,
+  class: Class,
+  symbols: [Symbol],
+) -> Bool {
+  list = @preferred(class)
+  provider = choice else return every other in list { not @includes_all(other, symbols) }
+  @includes_all(provider, symbols) and any rank in 0..list.size {
+    list[rank] == provider and every better in 0..rank { not @includes_all(list[better], symbols) }
+  }
+}
+
+// What a split allows.
 
 pub spec fn Catalog.is_ignorable(self, symbol: Symbol) -> Bool { @ignorable.includes(symbol) }
 
@@ -319,6 +353,38 @@ pub spec fn Catalog.loses_optional(self, choice: ProviderId?, symbols: [Symbol])
   choice is some(provider)
     and any symbol in symbols { @is_optional(symbol) and not @includes(provider, symbol) }
 }
+
+// This is like `is_first_choice`, but a provider only has to suit the symbols.
+pub spec fn Catalog.is_first_suited(
+  self,
+  choice: ProviderId?,
+  class: Class,
+  symbols: [Symbol],
+  fit: Fit,
+) -> Bool {
+  list = @preferred(class)
+  provider = choice else return every other in list { not @suits(other, symbols, fit) }
+  @suits(provider, symbols, fit) and any rank in 0..list.size {
+    list[rank] == provider and every better in 0..rank { not @suits(list[better], symbols, fit) }
+  }
+}
+
+// `choice` is the first on the class's list that fits in full. Only if there's no such provider is
+// it the first that fits approximately.
+pub spec fn Catalog.is_best_listed(
+  self,
+  choice: ProviderId?,
+  class: Class,
+  symbols: [Symbol],
+) -> Bool {
+  if @is_first_suited(none, class, symbols, :full) {
+    @is_first_suited(choice, class, symbols, :approximate)
+  } else {
+    @is_first_suited(choice, class, symbols, :full)
+  }
+}
+
+// What `Catalog.new` accepts and makes.
 
 spec fn is_valid<Class: Key + Owned>(
   providers: [Provider],
@@ -350,49 +416,4 @@ spec fn are_known(providers: [Provider], names: [Text]) -> Bool {
 spec fn are_named(providers: [Provider], ids: [ProviderId], names: [Text]) -> Bool {
   ids.size == names.size
     and every i, id in ids { id < providers.size and providers[id].name == names[i] }
-}
-
-// Either `choice` is on the class's list and covers the symbols, and no earlier provider does, or
-// it's none and no provider on the list does.
-pub spec fn Catalog.is_first_choice(
-  self,
-  choice: ProviderId?,
-  class: Class,
-  symbols: [Symbol],
-) -> Bool {
-  list = @preferred(class)
-  provider = choice else return every other in list { not @includes_all(other, symbols) }
-  @includes_all(provider, symbols) and any rank in 0..list.size {
-    list[rank] == provider and every better in 0..rank { not @includes_all(list[better], symbols) }
-  }
-}
-
-// The same for a split, where a provider only has to suit the symbols.
-pub spec fn Catalog.is_first_suited(
-  self,
-  choice: ProviderId?,
-  class: Class,
-  symbols: [Symbol],
-  fit: Fit,
-) -> Bool {
-  list = @preferred(class)
-  provider = choice else return every other in list { not @suits(other, symbols, fit) }
-  @suits(provider, symbols, fit) and any rank in 0..list.size {
-    list[rank] == provider and every better in 0..rank { not @suits(list[better], symbols, fit) }
-  }
-}
-
-// `choice` is the first on the class's list that fits in full. Only if there's no such provider is
-// it the first that fits approximately.
-pub spec fn Catalog.is_best_listed(
-  self,
-  choice: ProviderId?,
-  class: Class,
-  symbols: [Symbol],
-) -> Bool {
-  if @is_first_suited(none, class, symbols, :full) {
-    @is_first_suited(choice, class, symbols, :approximate)
-  } else {
-    @is_first_suited(choice, class, symbols, :full)
-  }
 }

@@ -1,7 +1,7 @@
 // Chooses each cluster's provider.
 
 import ./brackets
-import ./candidates { first_listed, for_strong, just_before, just_outside }
+import ./candidates { first_suited_on_list, for_strong, just_before, just_outside }
 import ./catalog { Catalog, Fit, ProviderId }
 import ./cluster { Cluster }
 import ./eligibility
@@ -105,11 +105,11 @@ fn choose_alone<Class: Key + Owned>(
   offers: [ProviderId?],
 ) -> ProviderId? {
   claim result
-    == (candidates.first_for_neutral(catalog, cluster, offers, :full)
-      else candidates.first_for_neutral(catalog, cluster, offers, :approximate))
+    == (candidates.first_for_single(catalog, cluster, offers, :full)
+      else candidates.first_for_single(catalog, cluster, offers, :approximate))
 
   if first_to_fit(catalog, cluster, offers, :full) is some(provider) { return provider }
-  if not catalog.may_approximate(cluster.symbols) { return none }
+  if not catalog.any_in_optional_set(cluster.symbols) { return none }
   first_to_fit(catalog, cluster, offers, :approximate)
 }
 
@@ -120,15 +120,15 @@ fn first_to_fit<Class: Key + Owned>(
   offers: [ProviderId?],
   fit: Fit,
 ) -> ProviderId? {
-  claim result == candidates.first_for_neutral(catalog, cluster, offers, fit)
+  claim result == candidates.first_for_single(catalog, cluster, offers, fit)
 
   for offer in offers {
-    if offer is some(provider) and catalog.can_take(provider, cluster.symbols, fit) {
+    if offer is some(provider) and catalog.suits_in_split(provider, cluster.symbols, fit) {
       return provider
     }
   }
 
-  catalog.first_taker(cluster.class, cluster.symbols, fit)
+  catalog.first_suited_in_split(cluster.class, cluster.symbols, fit)
 }
 
 // Tries a pair's candidates in full, and then without its optional symbols.
@@ -167,8 +167,8 @@ fn choose_for_pair<Class: Key + Owned>(
   in_full = first_to_fit_both(catalog, clusters[opener], clusters[closer], offers, :full)
     else choose_from_inside(catalog, clusters, anchors, used_at, opener, closer, :full)
   if in_full is some(provider) { return provider }
-  if not catalog.may_approximate(clusters[opener].symbols)
-      and not catalog.may_approximate(clusters[closer].symbols) {
+  if not catalog.any_in_optional_set(clusters[opener].symbols)
+      and not catalog.any_in_optional_set(clusters[closer].symbols) {
     return none
   }
 
@@ -187,9 +187,9 @@ fn first_to_fit_both<Class: Key + Owned>(
 ) -> ProviderId? {
   spec both = opener.symbols + closer.symbols
   claim result
-    == (candidates.first_covering(catalog, offers, both, fit)
-      else first_listed(catalog, opener.class, both, fit)
-      else first_listed(catalog, closer.class, both, fit))
+    == (candidates.first_suited_offer(catalog, offers, both, fit)
+      else first_suited_on_list(catalog, opener.class, both, fit)
+      else first_suited_on_list(catalog, closer.class, both, fit))
 
   for offer in offers {
     if offer is some(provider) and can_take_both(catalog, provider, opener, closer, fit) {
@@ -223,7 +223,7 @@ fn choose_from_inside<Class: Key + Owned>(
   spec both = clusters[opener].symbols + clusters[closer].symbols
   spec are_listed = places.are_listed(used_at, anchors, anchors.size)
   claim if are_listed {
-    result == candidates.first_covering(catalog, anchors[opener..closer], both, fit)
+    result == candidates.first_suited_offer(catalog, anchors[opener..closer], both, fit)
   }
 
   var first = closer
@@ -256,7 +256,8 @@ fn can_take_both<Class: Key + Owned>(
   b: Cluster<Class>,
   fit: Fit,
 ) -> Bool {
-  catalog.can_take(provider, a.symbols, fit) and catalog.can_take(provider, b.symbols, fit)
+  catalog.suits_in_split(provider, a.symbols, fit)
+    and catalog.suits_in_split(provider, b.symbols, fit)
 }
 
 // The claims are written in terms of these definitions.

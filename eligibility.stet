@@ -41,7 +41,9 @@ pub spec fn none_is_wasted<Class: Key + Owned>(
       every fit: Fit {
         other = partners[at] else at
         if cluster.role is not :strong
-            and can_take(catalog, clusters, partners, given, at, other, provider, fit) {
+            and is_eligible_and_suits(
+              catalog, clusters, partners, given, at, other, provider, fit,
+            ) {
           given[at] is some(taker)
             and given[other] == taker
             and catalog.suits(taker, cluster.symbols, fit)
@@ -64,7 +66,7 @@ pub spec fn neighbors_come_first<Class: Key + Owned>(
     every provider: ProviderId {
       other = partners[at] else at
       if cluster.role is not :strong
-          and can_take(catalog, clusters, partners, given, at, other, provider, :full)
+          and is_eligible_and_suits(catalog, clusters, partners, given, at, other, provider, :full)
           and is_neighbor(catalog, clusters, partners, given, at, other, provider) {
         given[at] is some(taker)
           and is_neighbor(catalog, clusters, partners, given, at, other, taker)
@@ -73,7 +75,7 @@ pub spec fn neighbors_come_first<Class: Key + Owned>(
   }
 }
 
-spec fn can_take<Class: Key + Owned>(
+spec fn is_eligible_and_suits<Class: Key + Owned>(
   catalog: Catalog<Class>,
   clusters: [read Cluster<Class>],
   partners: [Size?],

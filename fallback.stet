@@ -167,9 +167,9 @@ fn positions_of_approximate<Class: Key + Owned>(
   }
 
   var positions = List<Size>()
-  if not catalog.has_optional() { return positions }
+  if not catalog.has_optional_set() { return positions }
   for at, cluster in clusters {
-    if chosen[at] is some(provider) and catalog.approximates(provider, cluster.symbols) {
+    if chosen[at] is some(provider) and catalog.loses_optional_in_split(provider, cluster.symbols) {
       positions.push(at)
     }
   }

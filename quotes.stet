@@ -39,7 +39,7 @@ pub fn as_brackets(
 
     // A blank mark's role doesn't count. Since any other ends the searches from its neighbors, no
     // cluster is passed over more than twice.
-    if catalog.ignores_all(clusters[at].symbols) { continue }
+    if catalog.is_blank_in_split(clusters[at].symbols) { continue }
     if first == '’' and is_between_latin(catalog, clusters, at) { continue }
     clusters[at].role = role
   }
@@ -95,9 +95,9 @@ fn is_between_latin(catalog: Catalog<TextClass>, clusters: [Cluster<TextClass>],
     }
   }
 
-  clusters[..at].last_where(other => not catalog.ignores_all(other.symbols)) is some(before)
+  clusters[..at].last_where(other => not catalog.is_blank_in_split(other.symbols)) is some(before)
     and before.class == :script(:latin)
-    and clusters[at + 1..].first_where(other => not catalog.ignores_all(other.symbols))
+    and clusters[at + 1..].first_where(other => not catalog.is_blank_in_split(other.symbols))
       is some(after)
     and after.class == :script(:latin)
 }

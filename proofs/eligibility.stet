@@ -29,7 +29,9 @@ pub proof fn follows_from_candidates<Class: Key + Owned>(
       every fit: Fit {
         other = partners[at] else at
         if clusters[at].role is not :strong
-            and can_take(catalog, clusters, partners, given, at, other, provider, fit) {
+            and is_eligible_and_suits(
+              catalog, clusters, partners, given, at, other, provider, fit,
+            ) {
           given[at] is some(taker)
             and given[other] == taker
             and catalog.suits(taker, clusters[at].symbols, fit)
@@ -44,7 +46,7 @@ pub proof fn follows_from_candidates<Class: Key + Owned>(
     every provider: ProviderId {
       other = partners[at] else at
       if clusters[at].role is not :strong
-          and can_take(catalog, clusters, partners, given, at, other, provider, :full)
+          and is_eligible_and_suits(catalog, clusters, partners, given, at, other, provider, :full)
           and is_neighbor(catalog, clusters, partners, given, at, other, provider) {
         given[at] is some(taker)
           and is_neighbor(catalog, clusters, partners, given, at, other, taker)
@@ -90,14 +92,14 @@ proof fn eligible_is_tried<Class: Key + Owned>(
 
   spec other = partners[at] else at
   claim if clusters[at].role is not :strong
-      and can_take(catalog, clusters, partners, given, at, other, provider, fit) {
+      and is_eligible_and_suits(catalog, clusters, partners, given, at, other, provider, fit) {
     given[at] is some(taker)
       and given[other] == taker
       and catalog.suits(taker, clusters[at].symbols, fit)
   }
 
   if clusters[at].role is not :strong
-      and can_take(catalog, clusters, partners, given, at, other, provider, fit) {
+      and is_eligible_and_suits(catalog, clusters, partners, given, at, other, provider, fit) {
     strong_neighbors_are_nearest(catalog, clusters, given, at, provider)
     strong_neighbors_are_nearest(catalog, clusters, given, other, provider)
     offers_between(catalog, clusters, given, at, other, provider)
@@ -126,7 +128,7 @@ proof fn neighbor_is_first<Class: Key + Owned>(
 
   spec other = partners[at] else at
   spec is_offered = clusters[at].role is not :strong
-    and can_take(catalog, clusters, partners, given, at, other, provider, :full)
+    and is_eligible_and_suits(catalog, clusters, partners, given, at, other, provider, :full)
     and is_neighbor(catalog, clusters, partners, given, at, other, provider)
   claim if is_offered {
     given[at] is some(taker) and is_neighbor(catalog, clusters, partners, given, at, other, taker)

@@ -38,7 +38,7 @@ pub fn World.expected(self) -> Split {
 
     previous = if @last_not_blank(at) is some(last) { @if_attracting(chosen[last]) } else { none }
     if piece.role is :strong {
-      chosen.push(@first_covering(@preferred(at), [at]))
+      chosen.push(@best_of(@preferred(at), [at]))
       continue
     }
 
@@ -52,14 +52,14 @@ pub fn World.expected(self) -> Split {
         + @preferred(at)
         + @preferred(closer)
         + @strong_between(at, closer)
-      if @first_covering(candidates, [at, closer]) is some(id) {
+      if @best_of(candidates, [at, closer]) is some(id) {
         promised[at] = id
         promised[closer] = id
       }
     }
 
     neighbors = known([previous, @strong_after(at), @strong_before(at), outer])
-    chosen.push(promised.get(at) else @first_covering(neighbors + @preferred(at), [at]))
+    chosen.push(promised.get(at) else @best_of(neighbors + @preferred(at), [at]))
   }
 
   for at in 0..chosen.size {
@@ -119,7 +119,8 @@ fn World.preferred(self, at: Int) -> List<Size> {
   if class < @lists.size { @lists[class] + @last_resort } else { @last_resort }
 }
 
-pub fn World.first_covering(self, ids: [Size], positions: [Int]) -> Size? {
+// The first that covers the clusters, or else the first that lacks only optional symbols.
+pub fn World.best_of(self, ids: [Size], positions: [Int]) -> Size? {
   ids.first_where(id => @lacking(id, positions).is_empty())
     else ids.first_where(id => @lacking(id, positions).all(symbol => is_in(@optional, symbol)))
 }
@@ -137,7 +138,7 @@ fn is_in(ranges: [Range], symbol: Symbol) -> Bool {
 }
 
 fn World.strong_provider(self, at: Int) -> Size? {
-  if @role(at) == :strong { @first_covering(@preferred(at), [at]) } else { none }
+  if @role(at) == :strong { @best_of(@preferred(at), [at]) } else { none }
 }
 
 fn World.strong_before(self, end: Int) -> Size? {

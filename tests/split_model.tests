@@ -38,7 +38,7 @@ test "a pair isn't split if either bracket's provider covers both" {
     given = providers_in(world)
     for opener in 0..given.size {
       closer = world.closer_of(opener) else continue
-      if world.first_covering(known([given[opener], given[closer]]), [opener, closer]) is not none {
+      if world.best_of(known([given[opener], given[closer]]), [opener, closer]) is not none {
         expect (seed, given[opener]) == (seed, given[closer])
       }
     }
