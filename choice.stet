@@ -5,7 +5,7 @@ import ./candidates { first_suited_on_list, for_strong, just_before, just_outsid
 import ./catalog { Catalog, Fit, ProviderId }
 import ./cluster { Cluster }
 import ./eligibility
-import ./neighbors { Neighbors }
+import ./offers { StrongOffers, offer_of }
 import ./places
 
 // Returns each cluster's provider, or none for one that nobody covers.
@@ -26,11 +26,9 @@ pub fn choose<Class: Key + Owned>(
   claim eligibility.neighbors_come_first(catalog, clusters, pairs, result)
 
   var chosen = clusters.map(cluster => choose_if_strong(catalog, cluster))
-  anchors = chosen.map(choice => offer_of(catalog, choice))
-  prove anchors == candidates.strong_offers(catalog, clusters)
-  nearest = Neighbors.of(anchors)
-  prove catalog.has_all(nearest.before) and catalog.has_all(nearest.after)
-  used_at = places.by_provider(anchors)
+  strong = StrongOffers.of(catalog, chosen)
+  prove strong.offers == candidates.strong_offers(catalog, clusters)
+  prove catalog.has_all(strong.nearest.before) and catalog.has_all(strong.nearest.after)
   partners = brackets.partners(clusters)
   around = brackets.openers_around(partners)
   for at, cluster in clusters {
@@ -59,13 +57,13 @@ pub fn choose<Class: Key + Owned>(
       // Brackets belong to the text around them, so that comes before the text inside.
       offers = [
         previous,
-        nearest.before[at],
-        nearest.after[closer],
-        nearest.after[at],
-        nearest.before[closer],
+        strong.nearest.before[at],
+        strong.nearest.after[closer],
+        strong.nearest.after[at],
+        strong.nearest.before[closer],
         outer,
       ]
-      for_both = choose_for_pair(catalog, clusters, anchors, used_at, at, closer, offers)
+      for_both = choose_for_pair(catalog, clusters, strong, at, closer, offers)
       if for_both is some(provider) {
         chosen[at] = provider
         chosen[closer] = provider
@@ -74,8 +72,12 @@ pub fn choose<Class: Key + Owned>(
     }
 
     // Joining the text that follows may save a run, and going back to earlier text never does.
-    chosen[at] =
-      choose_alone(catalog, cluster, [previous, nearest.after[at], nearest.before[at], outer])
+    chosen[at] = choose_alone(catalog, cluster, [
+      previous,
+      strong.nearest.after[at],
+      strong.nearest.before[at],
+      outer,
+    ])
   }
 
   proof eligibility.follows_from_candidates(catalog, clusters, partners, chosen)
@@ -90,12 +92,6 @@ fn choose_if_strong<Class: Key + Owned>(
   claim if cluster.role is :strong { is_allowed(catalog, cluster, result) }
 
   if cluster.role is :strong { choose_alone(catalog, cluster, []) } else { none }
-}
-
-// Returns the provider that a cluster offers to its neutral neighbors, given its own.
-fn offer_of<Class: Key + Owned>(catalog: Catalog<Class>, choice: ProviderId?) -> ProviderId? {
-  provider = try choice
-  if catalog.attracts_neutrals(provider) { provider } else { none }
 }
 
 // Tries a cluster's candidates in full, and then without its optional symbols.
@@ -135,37 +131,34 @@ fn first_to_fit<Class: Key + Owned>(
 fn choose_for_pair<Class: Key + Owned>(
   catalog: Catalog<Class>,
   clusters: [read Cluster<Class>],
-  anchors: [ProviderId?],
-  used_at: Map<ProviderId, List<Size>>,
+  strong: StrongOffers,
   opener: Size,
   closer: Size,
   offers: [ProviderId?],
 ) -> ProviderId? {
-  require opener < closer < clusters.size, anchors.size == clusters.size
+  require opener < closer < clusters.size, strong.offers.size == clusters.size
 
-  spec inside = anchors[opener..closer]
-  claim if places.are_listed(used_at, anchors, anchors.size) {
-    result
-      == (candidates.first_for_pair(
+  spec inside = strong.offers[opener..closer]
+  claim result
+    == (candidates.first_for_pair(
+      catalog,
+      clusters[opener],
+      clusters[closer],
+      offers,
+      inside,
+      :full,
+    )
+      else candidates.first_for_pair(
         catalog,
         clusters[opener],
         clusters[closer],
         offers,
         inside,
-        :full,
-      )
-        else candidates.first_for_pair(
-          catalog,
-          clusters[opener],
-          clusters[closer],
-          offers,
-          inside,
-          :approximate,
-        ))
-  }
+        :approximate,
+      ))
 
   in_full = first_to_fit_both(catalog, clusters[opener], clusters[closer], offers, :full)
-    else choose_from_inside(catalog, clusters, anchors, used_at, opener, closer, :full)
+    else choose_from_inside(catalog, clusters, strong, opener, closer, :full)
   if in_full is some(provider) { return provider }
   if not catalog.any_in_optional_set(clusters[opener].symbols)
       and not catalog.any_in_optional_set(clusters[closer].symbols) {
@@ -173,7 +166,7 @@ fn choose_for_pair<Class: Key + Owned>(
   }
 
   first_to_fit_both(catalog, clusters[opener], clusters[closer], offers, :approximate)
-    else choose_from_inside(catalog, clusters, anchors, used_at, opener, closer, :approximate)
+    else choose_from_inside(catalog, clusters, strong, opener, closer, :approximate)
 }
 
 // Tries the neighbors' providers in order, and then each bracket's own list. Returns none if none
@@ -212,31 +205,25 @@ fn first_to_fit_both<Class: Key + Owned>(
 fn choose_from_inside<Class: Key + Owned>(
   catalog: Catalog<Class>,
   clusters: [read Cluster<Class>],
-  anchors: [ProviderId?],
-  used_at: Map<ProviderId, List<Size>>,
+  strong: StrongOffers,
   opener: Size,
   closer: Size,
   fit: Fit,
 ) -> ProviderId? {
-  require opener < closer < clusters.size, anchors.size == clusters.size
+  require opener < closer < clusters.size, strong.offers.size == clusters.size
 
   spec both = clusters[opener].symbols + clusters[closer].symbols
-  spec are_listed = places.are_listed(used_at, anchors, anchors.size)
-  claim if are_listed {
-    result == candidates.first_suited_offer(catalog, anchors[opener..closer], both, fit)
-  }
+  claim result == candidates.first_suited_offer(catalog, strong.offers[opener..closer], both, fit)
 
   var first = closer
-  for provider, positions in used_at {
+  for provider, positions in strong.positions {
     invariant first <= closer
-    invariant if are_listed and first < closer {
-      first >= opener and anchors[first] is some(best) and catalog.suits(best, both, fit)
+    invariant if first < closer {
+      first >= opener and strong.offers[first] is some(best) and catalog.suits(best, both, fit)
     }
 
-    invariant if are_listed {
-      every i in opener..first {
-        if anchors[i] is some(other) { _rest.has(other) or not catalog.suits(other, both, fit) }
-      }
+    invariant every i in opener..first {
+      if strong.offers[i] is some(other) { _rest.has(other) or not catalog.suits(other, both, fit) }
     }
 
     if places.next_from(positions, opener) is some(at)
@@ -246,7 +233,7 @@ fn choose_from_inside<Class: Key + Owned>(
     }
   }
 
-  if first < closer { anchors[first] } else { none }
+  if first < closer { strong.offers[first] } else { none }
 }
 
 fn can_take_both<Class: Key + Owned>(

@@ -1,18 +1,18 @@
-// Finds where a provider is next used. Reading through the input for that would be quadratic for
-// nested brackets.
+// Finds where a provider is next offered. Reading through the input for that would be quadratic for
+// nested brackets. offers.stet says what an offer is.
 
 import ./catalog { ProviderId }
 
-// Returns the positions where each provider is used, in order. `anchors` has none for each cluster
-// that should be passed over.
-pub fn by_provider(anchors: [ProviderId?]) -> Map<ProviderId, List<Size>> {
-  claim are_listed(result, anchors, anchors.size)
+// Returns the positions where each provider is offered, in order. `offers` has none for each
+// cluster that should be passed over.
+pub fn by_provider(offers: [ProviderId?]) -> Map<ProviderId, List<Size>> {
+  claim are_listed(result, offers, offers.size)
 
   var found = Map<ProviderId, List<Size>>()
-  for at, anchor in anchors {
-    invariant are_listed(found, anchors, at)
+  for at, offer in offers {
+    invariant are_listed(found, offers, at)
 
-    if anchor is some(provider) { found.get_or_insert(provider, []).push(at) }
+    if offer is some(provider) { found.get_or_insert(provider, []).push(at) }
   }
 
   found
@@ -36,14 +36,14 @@ pub fn next_from(positions: [Size], start: Size) -> Size? {
 // Each provider's list has exactly its positions before `end`, in order.
 pub spec fn are_listed(
   found: Map<ProviderId, List<Size>>,
-  anchors: [ProviderId?],
+  offers: [ProviderId?],
   end: Int,
 ) -> Bool {
   (every provider, positions in found {
-    are_in_order(positions) and every at in positions { at < end and anchors[at] == provider }
+    are_in_order(positions) and every at in positions { at < end and offers[at] == provider }
   })
     and every at in 0..end {
-      if anchors[at] is some(provider) { found.has(provider) and found[provider].has(at) }
+      if offers[at] is some(provider) { found.has(provider) and found[provider].has(at) }
     }
 }
 
