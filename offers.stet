@@ -26,11 +26,14 @@ pub type StrongOffers {
   claim places.are_listed(@positions, @offers, @offers.size)
 
 // `chosen` has each strong cluster's provider, and none for the other clusters.
-pub fn StrongOffers.of<Class: Key + Owned>(
+pub inline fn StrongOffers.of<Class: Key + Owned>(
   catalog: Catalog<Class>,
   chosen: [ProviderId?],
 ) -> StrongOffers {
+  claim catalog.has_all(result.nearest.before) and catalog.has_all(result.nearest.after)
+
   offers = chosen.map(choice => offer_of(catalog, choice))
+  prove catalog.has_all(offers)
   nearest = Neighbors.of(offers)
   positions = places.by_provider(offers)
   StrongOffers { offers, nearest, positions }
