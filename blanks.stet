@@ -1,5 +1,5 @@
-// Blank clusters, such as line breaks. They're left out while the others get their providers, so
-// that they can't affect those, and then they join a run.
+// Blank clusters, such as line breaks. They're left out while the nonblank ones get their
+// providers, so that they can't affect those, and then they join a run.
 
 import ./catalog { Catalog, ProviderId }
 import ./cluster { Cluster }
@@ -14,29 +14,29 @@ pub fn leave_out<Class: Key + Owned>(
   claim never panics
   claim terminates
 
-  spec positions = positions_of_others(catalog, clusters, clusters.size)
+  spec positions = nonblank_positions(catalog, clusters, clusters.size)
   claim result.size == positions.size
   claim every i, at in positions { identical(result[i], clusters[at]) }
 
-  var others = List<read Cluster<Class>>()
-  others.reserve(clusters.size)
+  var nonblank = List<read Cluster<Class>>()
+  nonblank.reserve(clusters.size)
   for at, cluster in clusters {
-    invariant are_before(positions, others.size, at)
-    invariant every i, other in others { identical(other, clusters[positions[i]]) }
+    invariant are_before(positions, nonblank.size, at)
+    invariant every i, kept in nonblank { identical(kept, clusters[positions[i]]) }
 
-    if not catalog.is_blank_in_split(cluster.symbols) { others.push(cluster) }
+    if not catalog.is_blank_in_split(cluster.symbols) { nonblank.push(cluster) }
   }
 
-  others
+  nonblank
 }
 
-// Returns every cluster's provider, given those of the clusters that aren't blank.
+// Returns every cluster's provider, given in `chosen` those of the clusters that aren't blank.
 pub fn fill_in<Class: Key + Owned>(
   catalog: Catalog<Class>,
   clusters: [Cluster<Class>],
   take chosen: List<ProviderId?>,
 ) -> List<ProviderId?> {
-  spec positions = positions_of_others(catalog, clusters, clusters.size)
+  spec positions = nonblank_positions(catalog, clusters, clusters.size)
   spec is_complete = (old chosen).size == positions.size
   claim result.size == clusters.size
   claim if catalog.has_all(old chosen) { catalog.has_all(result) }
@@ -46,8 +46,10 @@ pub fn fill_in<Class: Key + Owned>(
 
   claim if is_complete { are_filled_in(catalog, clusters, result) }
 
+  // If there's already a provider for every cluster, none is blank, so there's nothing to fill in.
+  // That's always so for a catalog with no ignorable set, and this saves its callers a copy.
   if chosen.size == clusters.size {
-    proof all_are_others(catalog, clusters, clusters.size)
+    proof full_count_skips_none(catalog, clusters, clusters.size)
     return chosen
   }
 
@@ -88,7 +90,7 @@ pub fn fill_in<Class: Key + Owned>(
 // The claims are written in terms of these definitions.
 
 // The positions before `end` of the clusters that aren't blank, in order.
-pub spec fn positions_of_others<Class: Key + Owned>(
+pub spec fn nonblank_positions<Class: Key + Owned>(
   catalog: Catalog<Class>,
   clusters: [Cluster<Class>],
   end: Int,
@@ -104,20 +106,20 @@ pub spec fn positions_of_others<Class: Key + Owned>(
   }
 
   if not (0 < end <= clusters.size) { return [] }
-  earlier = positions_of_others(catalog, clusters, end - 1)
+  earlier = nonblank_positions(catalog, clusters, end - 1)
   if catalog.is_blank(clusters[end - 1].symbols) { earlier } else { earlier + [end - 1] }
 }
 
 // The providers in `given` of the clusters that aren't blank.
-pub spec fn of_others<Class: Key + Owned>(
+pub spec fn nonblank_providers<Class: Key + Owned>(
   catalog: Catalog<Class>,
   clusters: [Cluster<Class>],
   given: [ProviderId?],
 ) -> [ProviderId?] {
   require given.size == clusters.size
-  claim result.size == positions_of_others(catalog, clusters, clusters.size).size
+  claim result.size == nonblank_positions(catalog, clusters, clusters.size).size
 
-  positions_of_others(catalog, clusters, clusters.size).map(at => given[at])
+  nonblank_positions(catalog, clusters, clusters.size).map(at => given[at])
 }
 
 // What was chosen for the first of the positions that's after `at`.
@@ -152,18 +154,19 @@ pub spec fn are_filled_in<Class: Key + Owned>(
   }
 }
 
-proof fn all_are_others<Class: Key + Owned>(
+// If there are as many nonblank clusters as clusters, each is at its own position.
+proof fn full_count_skips_none<Class: Key + Owned>(
   catalog: Catalog<Class>,
   clusters: [Cluster<Class>],
   end: Int,
 ) {
   require 0 <= end <= clusters.size
 
-  spec positions = positions_of_others(catalog, clusters, end)
+  spec positions = nonblank_positions(catalog, clusters, end)
   claim positions.size <= end
   claim if positions.size == end {
     every i, at in positions { at == i }
   }
 
-  if end > 0 { all_are_others(catalog, clusters, end - 1) }
+  if end > 0 { full_count_skips_none(catalog, clusters, end - 1) }
 }

@@ -74,22 +74,22 @@ pub fn split<Class: Key + Owned>(catalog: Catalog<Class>, clusters: [Cluster<Cla
   claim given.size == clusters.size and runs.agree(result.runs, given)
   claim blanks.are_filled_in(catalog, clusters, given)
 
-  // The rules for neighbors and pairs are about the other clusters, as if there were no blank ones.
-  spec others = blanks.leave_out(catalog, clusters)
-  spec given_to_others = blanks.of_others(catalog, clusters, given)
-  claim if choice.choose(catalog, others) returns alone { given_to_others == alone }
+  // The rules for neighbors and pairs are about the nonblank clusters, as if there were no others.
+  spec nonblank = blanks.leave_out(catalog, clusters)
+  spec given_to_nonblank = blanks.nonblank_providers(catalog, clusters, given)
+  claim if choice.choose(catalog, nonblank) returns alone { given_to_nonblank == alone }
 
   // Every cluster goes to the first of its candidates that covers it.
-  claim if brackets.partners(others) returns pairs {
-    candidates.are_followed(catalog, others, pairs, given_to_others)
+  claim if brackets.partners(nonblank) returns pairs {
+    candidates.are_followed(catalog, nonblank, pairs, given_to_nonblank)
   }
 
   // Neutral clusters and brackets only go to preferred providers, and to neighbors and text inside
   // the pair that attract them. A pair stays together if any of those covers both brackets.
-  claim if brackets.partners(others) returns pairs {
-    eligibility.only_eligible_are_used(catalog, others, pairs, given_to_others)
-      and eligibility.none_is_wasted(catalog, others, pairs, given_to_others)
-      and eligibility.neighbors_come_first(catalog, others, pairs, given_to_others)
+  claim if brackets.partners(nonblank) returns pairs {
+    eligibility.only_eligible_are_used(catalog, nonblank, pairs, given_to_nonblank)
+      and eligibility.none_is_wasted(catalog, nonblank, pairs, given_to_nonblank)
+      and eligibility.neighbors_come_first(catalog, nonblank, pairs, given_to_nonblank)
   }
 
   // Exactly the clusters with no provider are reported, in order and once each.
@@ -116,13 +116,13 @@ pub fn split<Class: Key + Owned>(catalog: Catalog<Class>, clusters: [Cluster<Cla
     }
   }
 
-  for_others = choice.choose(catalog, blanks.leave_out(catalog, clusters))
-  spec before = for_others
-  chosen = blanks.fill_in(catalog, clusters, for_others)
+  for_nonblank = choice.choose(catalog, blanks.leave_out(catalog, clusters))
+  spec before = for_nonblank
+  chosen = blanks.fill_in(catalog, clusters, for_nonblank)
   grouped = runs.group(chosen)
   prove identical(runs.providers_of(grouped), chosen)
-  prove identical(blanks.of_others(catalog, clusters, chosen), before)
-  prove identical(blanks.of_others(catalog, clusters, runs.providers_of(grouped)), before)
+  prove identical(blanks.nonblank_providers(catalog, clusters, chosen), before)
+  prove identical(blanks.nonblank_providers(catalog, clusters, runs.providers_of(grouped)), before)
   prove catalog.has_all(chosen)
   Split {
     runs: grouped,
@@ -138,8 +138,8 @@ pub proof fn blanks_change_no_other<Class: Key + Owned>(
   b: [Cluster<Class>],
 ) {
   require identical(blanks.leave_out(catalog, a), blanks.leave_out(catalog, b))
-  claim blanks.of_others(catalog, a, runs.providers_of(split(catalog, a).runs))
-    == blanks.of_others(catalog, b, runs.providers_of(split(catalog, b).runs))
+  claim blanks.nonblank_providers(catalog, a, runs.providers_of(split(catalog, a).runs))
+    == blanks.nonblank_providers(catalog, b, runs.providers_of(split(catalog, b).runs))
 }
 
 fn positions_of_uncovered(chosen: [ProviderId?]) -> List<Size> {

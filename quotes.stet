@@ -22,7 +22,7 @@ pub fn as_brackets(
   }
 
   // The rule for the marks is about the clusters that aren't blank, as if there were no others.
-  spec positions = blanks.positions_of_others(catalog, plain, plain.size)
+  spec positions = blanks.nonblank_positions(catalog, plain, plain.size)
   claim every i, at in positions { result[at].role == role_among(plain, positions, i) }
 
   for at in 0..clusters.size {
@@ -57,12 +57,12 @@ pub proof fn blanks_change_no_other(
 
   spec paired_a = as_brackets(catalog, a)
   spec paired_b = as_brackets(catalog, b)
-  claim blanks.of_others(
+  claim blanks.nonblank_providers(
     catalog,
     paired_a,
     runs.providers_of(fallback.split(catalog, paired_a).runs),
   )
-    == blanks.of_others(
+    == blanks.nonblank_providers(
       catalog,
       paired_b,
       runs.providers_of(fallback.split(catalog, paired_b).runs),
@@ -88,7 +88,7 @@ fn bracket_role(symbol: Symbol) -> Role? {
 
 // Blank clusters are passed over, or adding a soft hyphen to "it’s" could change other providers.
 fn is_between_latin(catalog: Catalog<TextClass>, clusters: [Cluster<TextClass>], at: Size) -> Bool {
-  spec positions = blanks.positions_of_others(catalog, clusters, clusters.size)
+  spec positions = blanks.nonblank_positions(catalog, clusters, clusters.size)
   claim every i, other in positions {
     if other == at {
       result == (is_latin(clusters, positions, i - 1) and is_latin(clusters, positions, i + 1))
@@ -138,7 +138,7 @@ proof fn same_positions(
   end: Int,
 ) {
   require differ_only_in_roles(a, b), 0 <= end <= a.size
-  claim blanks.positions_of_others(catalog, a, end) == blanks.positions_of_others(catalog, b, end)
+  claim blanks.nonblank_positions(catalog, a, end) == blanks.nonblank_positions(catalog, b, end)
 
   if end > 0 { same_positions(catalog, a, b, end - 1) }
 }
