@@ -7,7 +7,7 @@
 pub module
 
 import ./classify
-import ./fallback { Catalog, ProviderId, Range, Run }
+import ./fallback { Catalog, ProviderId, Range, Run, Symbol }
 import ./graphemes { code_points, grapheme_at }
 import ./quotes
 
@@ -68,105 +68,61 @@ pub data TextSplit {
 pub fn split_text(catalog: Catalog<TextClass>, text: Str, pair_quotes: Bool = false) -> TextSplit {
   claim never panics
   claim terminates
-
-  // Grapheme i is the bytes from starts[i] up to starts[i + 1].
-  spec starts = graphemes.offsets_of(text)
-  spec count = starts.size - 1
-
   claim spell_out(result.runs, text)
-  claim every run in result.runs { starts.has(run.start) }
+  claim keep_graphemes_whole(result.runs, text)
   claim every i in 1..result.runs.size { result.runs[i].provider != result.runs[i - 1].provider }
+  claim are_allowed(catalog, result.runs, text, pair_quotes)
 
-  claim every run in result.runs {
-    every i in 0..count {
-      if run.includes(starts[i]) {
-        is_allowed(catalog, grapheme_at(text, starts, i), run.provider, pair_quotes)
-      }
-    }
-  }
-
-  // Exactly the graphemes with no provider are reported, in order and once each.
-  claim every i in 1..result.uncovered.size {
-    result.uncovered[i - 1].start < result.uncovered[i].start
-  }
-
-  claim every missing in result.uncovered {
-    any i in 0..count {
-      missing.start == starts[i] and missing.text == grapheme_at(text, starts, i)
-    }
-  }
-
-  claim every run in result.runs {
-    every i in 0..count {
-      if run.includes(starts[i]) {
-        (run.provider is none) == any missing in result.uncovered { missing.start == starts[i] }
-      }
-    }
-  }
-
-  // No grapheme is reported if one of its preferred providers covers it.
+  // Exactly the graphemes with no provider are reported, and nobody on their lists covers them.
+  claim reports_exactly(result.uncovered, result.runs, text, (provider, _) => provider is none)
   claim every missing in result.uncovered {
     catalog.is_best_listed(none, classify.class_of(missing.text), code_points(missing.text))
   }
 
-  // Exactly the graphemes that lose an optional code point are approximate, in order and once each.
-  claim every i in 1..result.approximate.size {
-    result.approximate[i - 1].start < result.approximate[i].start
-  }
-
-  claim every inexact in result.approximate {
-    any i in 0..count {
-      inexact.start == starts[i] and inexact.text == grapheme_at(text, starts, i)
-    }
-  }
-
-  claim every run in result.runs {
-    every i in 0..count {
-      if run.includes(starts[i]) {
-        catalog.loses_optional(run.provider, code_points(grapheme_at(text, starts, i)))
-          == any inexact in result.approximate { inexact.start == starts[i] }
-      }
-    }
-  }
+  // Exactly the graphemes that lose an optional code point are approximate.
+  claim reports_exactly(
+    result.approximate,
+    result.runs,
+    text,
+    (provider, symbols) => catalog.loses_optional(provider, symbols),
+  )
 
   // The runs are those of `split`, so its rules for neutral clusters and brackets hold here too.
-  spec as_written = graphemes.clusters_of(text, starts, graphemes.symbols_of(text))
+  spec as_written =
+    graphemes.clusters_of(text, graphemes.offsets_of(text), graphemes.symbols_of(text))
   claim if not pair_quotes and fallback.split(catalog, as_written) returns plain {
-    are_in_bytes(result.runs, plain.runs, text, starts)
+    are_in_bytes(result.runs, plain.runs, text, graphemes.offsets_of(text))
   }
 
   claim if pair_quotes
       and fallback.split(catalog, quotes.as_brackets(catalog, as_written)) returns plain {
-    are_in_bytes(result.runs, plain.runs, text, starts)
+    are_in_bytes(result.runs, plain.runs, text, graphemes.offsets_of(text))
   }
 
+  // Grapheme i is the bytes from offsets[i] up to offsets[i + 1].
   offsets = graphemes.offsets_of(text)
   symbols = graphemes.symbols_of(text)
   var clusters = graphemes.clusters_of(text, offsets, symbols)
   if pair_quotes { clusters = quotes.as_brackets(catalog, clusters) }
   split = fallback.split(catalog, clusters)
-  runs = runs_in_bytes(split.runs, text, offsets)
-  uncovered = graphemes_at(split.uncovered, text, offsets)
-  approximate = graphemes_at(split.approximate, text, offsets)
-  prove every n, run in runs {
-    every i in 0..count {
-      run.includes(offsets[i]) == (split.runs[n].start <= i < split.runs[n].end)
-    }
+  TextSplit {
+    runs: runs_in_bytes(split.runs, text, offsets),
+    uncovered: graphemes_at(split.uncovered, text, offsets),
+    approximate: graphemes_at(split.approximate, text, offsets),
   }
-
-  prove every i in 0..count {
-    split.uncovered.has(i) == any missing in uncovered { missing.start == offsets[i] }
-  }
-
-  prove every i in 0..count {
-    split.approximate.has(i) == any inexact in approximate { inexact.start == offsets[i] }
-  }
-
-  TextSplit { runs, uncovered, approximate }
 }
 
 fn runs_in_bytes(runs: [Run], text: Str, offsets: [Size]) -> List<TextRun> {
   claim are_in_bytes(result, runs, text, offsets)
+
+  // This is a step for `split_text`, which has to carry facts about positions over to offsets.
+  claim if graphemes.divide(offsets, text) {
+    every n, run in runs {
+      every i in 0..offsets.size - 1 {
+        result[n].includes(offsets[i]) == (run.start <= i < run.end)
+      }
+    }
+  }
 
   var found = List<TextRun>()
   for run in runs {
@@ -181,6 +137,13 @@ fn graphemes_at(positions: [Size], text: Str, offsets: [Size]) -> List<Grapheme>
   claim result.size == positions.size
   claim every i, at in positions {
     result[i].start == offsets[at] and result[i].text == grapheme_at(text, offsets, at)
+  }
+
+  // This is a step for `split_text`, which has to carry facts about positions over to offsets.
+  claim if graphemes.divide(offsets, text) {
+    every i in 0..offsets.size - 1 {
+      positions.has(i) == any entry in result { entry.start == offsets[i] }
+    }
   }
 
   var found = List<Grapheme>()
@@ -202,6 +165,53 @@ spec fn spell_out(runs: [TextRun], text: Str) -> Bool {
       run.start < run.end() <= text.size and run.text.bytes == text.bytes[run.start..run.end()]
     })
     and every i in 1..runs.size { runs[i].start == runs[i - 1].end() }
+}
+
+spec fn keep_graphemes_whole(runs: [TextRun], text: Str) -> Bool {
+  every run in runs { graphemes.offsets_of(text).has(run.start) }
+}
+
+// The report has exactly the graphemes that belong in it, given their providers and code points, in
+// order and once each.
+spec fn reports_exactly(
+  report: [Grapheme],
+  runs: [TextRun],
+  text: Str,
+  belongs: pure fn(ProviderId?, [Symbol]) -> Bool,
+) -> Bool {
+  offsets = graphemes.offsets_of(text)
+  are_in_order = every i in 1..report.size { report[i - 1].start < report[i].start }
+  are_graphemes = every entry in report {
+    any i in 0..offsets.size - 1 {
+      entry.start == offsets[i] and entry.text == grapheme_at(text, offsets, i)
+    }
+  }
+
+  are_in_order and are_graphemes and every run in runs {
+    every i in 0..offsets.size - 1 {
+      if run.includes(offsets[i]) {
+        belongs(run.provider, code_points(grapheme_at(text, offsets, i)))
+          == any entry in report { entry.start == offsets[i] }
+      }
+    }
+  }
+}
+
+// Each grapheme is allowed the provider of its run.
+spec fn are_allowed(
+  catalog: Catalog<TextClass>,
+  runs: [TextRun],
+  text: Str,
+  pair_quotes: Bool,
+) -> Bool {
+  offsets = graphemes.offsets_of(text)
+  every run in runs {
+    every i in 0..offsets.size - 1 {
+      if run.includes(offsets[i]) {
+        is_allowed(catalog, grapheme_at(text, offsets, i), run.provider, pair_quotes)
+      }
+    }
+  }
 }
 
 // The provider has all of the grapheme's code points that aren't ignorable or optional. It's the
