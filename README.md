@@ -61,9 +61,7 @@ Stet's compiler proves these for every input:
 Which characters are brackets, can be emoji, or are in the two sets is only tested. So are the speed, the errors' contents and the demo. The proofs take the `unicode` package's word for scripts and for where a character ends, and are for the classes that text has. Classes of your own run the same code, and are only tested. The last section has the details.
 
 ## How a provider is chosen
-A `Catalog` holds the providers and the preferences, and `Catalog.new` fails if two providers share a name, a list has an unknown name or a range runs backward.
-
-Each cluster has a *class*, such as its script, and the class's *list* is its preferences, followed by `last_resort`. A cluster also has a *role*. A *strong* cluster, such as a letter, only uses its list. A *neutral* one, such as a space, and a pair of brackets first try their *neighbors*, which are the providers that the table below puts before their lists.
+A `Catalog` holds the providers and the preferences. Each cluster has a *class*, such as its script, and the class's *list* is its preferences, followed by `last_resort`. A cluster also has a *role*. A *strong* cluster, such as a letter, only uses its list. A *neutral* one, such as a space, and a pair of brackets first try their *neighbors*, which are the providers that the table below puts before their lists.
 
 The providers that a cluster tries are its *candidates*, and it goes to the first of them that covers all of it. If none will do, it's uncovered, so name every provider in `last_resort` to have them all tried.
 
@@ -159,7 +157,7 @@ Ann: 0..2
 Luc: 2..3
 uncovered: [3]
 ```
-A run is `clusters[run.start..run.end]`, and its provider is a position in `providers`. Uncovered clusters form runs whose provider is none.
+A run is `clusters[run.start..run.end]`, and its provider is a position in `providers`. Uncovered clusters form runs whose provider is none. `Catalog.new` fails on a repeated name, an unknown name or a range that runs backward.
 
 ## Limits
 ### In any sequence
@@ -185,7 +183,7 @@ The time is linear in the input, times the number of providers that are tried, w
 Here, the *best* of some providers is the first that covers all of a cluster, or else the first that lacks only optional symbols. A neighbor, or a strong cluster inside a pair, only counts if its provider attracts neutrals.
 
 ### Proved
-`Catalog.new` fails exactly in the three cases above. A catalog has exactly the providers, the coverage, the lists and the two sets that it was given.
+`Catalog.new` fails exactly when two providers share a name, a list has an unknown name or a range runs backward. A catalog has exactly the providers, the coverage, the lists and the two sets that it was given.
 
 In `split`, nobody on an uncovered cluster's list covers it, even without its optional symbols. A blank cluster gets its provider by the three steps above, and adding or removing blank clusters never changes the provider of one that isn't blank. These hold for the clusters that aren't blank:
 - A strong cluster goes to the best provider on its list. It's never approximate if one on its list covers all of it.

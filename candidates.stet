@@ -1,5 +1,5 @@
 // README.md's table of candidates, as definitions for the claims. None of this is built, and it
-// shares nothing with the code that chooses.
+// shares nothing with the code that chooses. offers.stet says what an offer is.
 
 import ./brackets
 import ./catalog { Catalog, Fit, ProviderId }
